@@ -1,0 +1,10 @@
+// The sales representatives.
+import json { Json }
+import ./names { Name }
+
+// Managers choose these, so that a territory plan is easy to read.
+pub type RepId = Text
+  where 1 <= it.size <= 64 and it.bytes.all(byte => byte is 'a'..='z' | '0'..='9' | '-'),
+    "must be 1 to 64 of a-z, 0-9 and -"
+
+pub data Rep is Json { name: Name }

@@ -1,0 +1,31 @@
+// The routes for representatives.
+import format { Flat }
+import json { Json }
+import server/http { Request, Response, SignedIn, Staff }
+import server/verbs { Verbs }
+import ../reps { Rep, RepId }
+import ../state { database }
+import ./paging { Listing, Paging, listing }
+
+pub fn add_routes(edit router: http.Router<Text>) {
+  router.read("GET /reps", list)
+
+  // allow(mass-assignment): a manager sets every field of a representative.
+  router.write("PUT /reps/:id", save)
+}
+
+data RepView is Json { id: Text, rep: Flat<Rep> }
+
+fn list(_: SignedIn<Text>, request: Request, wanted: Paging) -> Listing<RepView> {
+  database.read(request, state => {
+    listing(state.reps.all()
+      .page(wanted.cursor, wanted.limit, (id, rep) => RepView { id, rep: Flat(rep) }))
+  })
+}
+
+fn save(caller: Staff<Text>, request: Request, id: RepId, rep: Rep) -> Response {
+  database.write(request, caller, (state, _) => {
+    state.reps.put(id, rep)
+    http.json_of(200, RepView { id, rep: Flat(rep) })
+  })
+}

@@ -1,0 +1,26 @@
+// The stored data, and the rules that every change to it has to pass.
+import server/saved_state { Tx }
+import server/store
+import ./reps { Rep }
+import ./roles { Role }
+
+pub type State { pub reps: store.Table<Text, Rep> = store.Table.new(max_rows: 5_000) }
+
+pub State is store.Tables
+
+pub const database = saved_state.Database<State>.new()
+
+pub State is saved_state.Stored {
+  keeps_members = true
+
+  // This runs after every change, whichever route made it. If a rule is broken, nothing is saved.
+  fn rules(before: State, after: State, edit tx: Tx) {
+    State { reps } = after  // A new table won't compile until it's listed here.
+
+    is_setup_unchanged = reps.all_changes(before.reps, (_, _, _) => false)
+    tx.guard_rule(
+      "only managers change what decides ownership",
+      tx.role >= Role.manager.rank or is_setup_unchanged,
+    )
+  }
+}
