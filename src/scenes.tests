@@ -1,6 +1,7 @@
 // Helpers for tests that run the real server on a simulated network, disk and clock. A scene starts
 // on Monday 2027-03-01, just after 09:00 UTC.
-import server/scenarios { TestClient, anonymous, as_user }
+import json
+import server/scenarios { Reply, TestClient, anonymous, as_user }
 import ./main
 
 pub fn with_server(scene: fn()) {
@@ -10,4 +11,9 @@ pub fn with_server(scene: fn()) {
 pub fn log_in(name: Str) -> TestClient {
   as_user(name)
     .with_login(anonymous().post("/login", "name={name}&password={name}+password", :form))
+}
+
+pub fn add_user(staff: TestClient, name: Str, role: Str) -> Reply {
+  user = json.object().put("name", name).put("password", "{name} password").put("role", role)
+  staff.post("/users", user.finish())
 }
