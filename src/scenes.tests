@@ -2,6 +2,7 @@
 // on Monday 2027-03-01, just after 09:00 UTC.
 import json
 import server/scenarios { Reply, TestClient, anonymous, as_user }
+import ./calendar { Shift }
 import ./main
 
 pub fn with_server(scene: fn()) {
@@ -16,4 +17,16 @@ pub fn log_in(name: Str) -> TestClient {
 pub fn add_user(staff: TestClient, name: Str, role: Str) -> Reply {
   user = json.object().put("name", name).put("password", "{name} password").put("role", role)
   staff.post("/users", user.finish())
+}
+
+// Saves a representative who works from 9 to 5 on weekdays.
+pub fn put_rep(manager: TestClient, id: Str, time_zone: Str = "UTC") -> Reply {
+  hours = json.decode<List<Shift>>(
+    `[{"days":["mon","tue","wed","thu","fri"],"start":"09:00","end":"17:00"}]`
+  ) catch _ {
+    panic("those are hours")
+  }
+
+  rep = json.object().put("name", id.upper_ascii()).put("time_zone", time_zone).put("hours", hours)
+  manager.put("/reps/{id}", rep.finish())
 }

@@ -1,0 +1,32 @@
+// The time that a meeting takes. Calendars are kept in quarters of an hour, which line up in every
+// time zone.
+import json { Json }
+
+// The number of whole quarters of an hour since 1970.
+pub type Quarter = Int
+
+const micros_per_quarter = 15 * 60 * 1_000_000
+
+pub fn quarter_at(moment: Moment) -> Quarter { moment.micros().floor_div(micros_per_quarter) }
+
+pub fn start_of(quarter: Quarter) -> Moment { Moment.from_seconds(quarter * 15 * 60) }
+
+pub type Start = Moment
+  where it.micros() % micros_per_quarter == 0, "must be on a quarter of an hour"
+
+pub type Minutes = Int
+  where 15 <= it <= 1440 and it % 15 == 0, "must be a multiple of 15, up to a day"
+
+pub data Slot is Json { start: Start, minutes: Minutes }
+
+pub fn Slot.end(self) -> Moment { @start + 1m * @minutes }
+
+pub fn Slot.quarters(self) -> List<Quarter> {
+  first = quarter_at(@start)
+  List.filled_by(@minutes / 15, index => first + index)
+}
+
+test "a slot takes each quarter from its start up to its end" {
+  expect Slot { start: start_of(4), minutes: 45 }.quarters() == [4, 5, 6]
+  expect Slot { start: start_of(4), minutes: 45 }.end() == start_of(7)
+}
