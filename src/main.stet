@@ -10,6 +10,7 @@ import server/http
 import server/members
 import server/saved_state
 import ./roles { Role }
+import ./routes/absences
 import ./routes/reps
 import ./routes/users
 import ./state { database }
@@ -17,6 +18,7 @@ import ./state { database }
 fn add_routes(edit router: http.Router<Text>) {
   users.add_routes(edit router)
   reps.add_routes(edit router)
+  absences.add_routes(edit router)
   router.health("/healthz", () => true)
 }
 

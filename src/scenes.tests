@@ -4,6 +4,7 @@ import json
 import server/scenarios { Reply, TestClient, anonymous, as_user }
 import ./calendar { Shift }
 import ./main
+import ./samples { at }
 
 pub fn with_server(scene: fn()) {
   scenarios.run(main.main, settings: ["ADMIN_NAME=boss", "ADMIN_PASSWORD=boss password"], scene)
@@ -29,4 +30,11 @@ pub fn put_rep(manager: TestClient, id: Str, time_zone: Str = "UTC") -> Reply {
 
   rep = json.object().put("name", id.upper_ascii()).put("time_zone", time_zone).put("hours", hours)
   manager.put("/reps/{id}", rep.finish())
+}
+
+pub fn add_absence(user: TestClient, rep: Str, start: Str, end: Str) -> Reply {
+  user.post(
+    "/reps/{rep}/absences",
+    json.object().put("start", at(start)).put("end", at(end)).finish(),
+  )
 }

@@ -1,10 +1,14 @@
 // The stored data, and the rules that every change to it has to pass.
 import server/saved_state { Tx }
 import server/store
+import ./calendar { Absence }
 import ./reps { Rep }
 import ./roles { Role }
 
-pub type State { pub reps: store.Table<Text, Rep> = store.Table.new(max_rows: 5_000) }
+pub type State {
+  pub reps: store.Table<Text, Rep> = store.Table.new(max_rows: 5_000),
+  pub absences: store.Table<(Text, Text), Absence> = store.Table(),  // by representative and id
+}
 
 pub State is store.Tables
 
@@ -15,7 +19,7 @@ pub State is saved_state.Stored {
 
   // This runs after every change, whichever route made it. If a rule is broken, nothing is saved.
   fn rules(before: State, after: State, edit tx: Tx) {
-    State { reps } = after  // A new table won't compile until it's listed here.
+    State { reps, absences: _ } = after  // A new table won't compile until it's listed here.
 
     is_setup_unchanged = reps.all_changes(before.reps, (_, _, _) => false)
     tx.guard_rule(
