@@ -11,6 +11,7 @@ import server/members
 import server/saved_state
 import ./roles { Role }
 import ./routes/absences
+import ./routes/companies
 import ./routes/reps
 import ./routes/users
 import ./state { database }
@@ -19,6 +20,7 @@ fn add_routes(edit router: http.Router<Text>) {
   users.add_routes(edit router)
   reps.add_routes(edit router)
   absences.add_routes(edit router)
+  companies.add_routes(edit router)
   router.health("/healthz", () => true)
 }
 

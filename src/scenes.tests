@@ -3,6 +3,7 @@
 import json
 import server/scenarios { Reply, TestClient, anonymous, as_user }
 import ./calendar { Shift }
+import ./companies { Company }
 import ./main
 import ./samples { at }
 
@@ -37,4 +38,14 @@ pub fn add_absence(user: TestClient, rep: Str, start: Str, end: Str) -> Reply {
     "/reps/{rep}/absences",
     json.object().put("start", at(start)).put("end", at(end)).finish(),
   )
+}
+
+// Returns the new company's id.
+pub fn add_company(manager: TestClient, name: Str, location: Str, parent: Text? = none) -> Text {
+  manager.post("/companies", json.encode(Company { name, location, employees: 100, parent }))
+    .text_at("id")
+}
+
+pub fn set_parent(manager: TestClient, company: Str, parent: Str) -> Reply {
+  manager.patch("/companies/{company}", json.object().put("parent", parent).finish())
 }

@@ -2,12 +2,14 @@
 import server/saved_state { Tx }
 import server/store
 import ./calendar { Absence }
+import ./companies { Companies }
 import ./reps { Rep }
 import ./roles { Role }
 
 pub type State {
   pub reps: store.Table<Text, Rep> = store.Table.new(max_rows: 5_000),
   pub absences: store.Table<(Text, Text), Absence> = store.Table(),  // by representative and id
+  pub companies: Companies = store.Table.new(max_rows: 100_000),
 }
 
 pub State is store.Tables
@@ -19,9 +21,11 @@ pub State is saved_state.Stored {
 
   // This runs after every change, whichever route made it. If a rule is broken, nothing is saved.
   fn rules(before: State, after: State, edit tx: Tx) {
-    State { reps, absences: _ } = after  // A new table won't compile until it's listed here.
+    // A new table won't compile until it's listed here.
+    State { reps: _, absences: _, companies: _ } = after
 
-    is_setup_unchanged = reps.all_changes(before.reps, (_, _, _) => false)
+    is_setup_unchanged = after.reps.all_changes(before.reps, (_, _, _) => false)
+      and after.companies.all_old_rows(before.companies, _ => false)
     tx.guard_rule(
       "only managers change what decides ownership",
       tx.role >= Role.manager.rank or is_setup_unchanged,

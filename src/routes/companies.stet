@@ -1,0 +1,79 @@
+// The routes for companies and their family trees.
+import error
+import format { Flat }
+import json { Json }
+import server/http { Created, Reply, Request, Response, SignedIn, Staff }
+import server/verbs { Verbs }
+import ../companies { Company }
+import ../names
+import ../state { State, database }
+import ./paging { Listing, PageSize, listing }
+
+pub fn add_routes(edit router: http.Router<Text>) {
+  router.read("GET /companies", list)
+  router.read("GET /companies/:id", show)
+  router.write("PATCH /companies/:id", change)
+
+  // allow(mass-assignment): a manager sets every field of a company.
+  router.write("POST /companies", add)
+}
+
+pub data CompanyView is Json { id: Text, company: Flat<Company> }
+
+pub fn view(id: Str, company: Company) -> CompanyView { CompanyView { id, company: Flat(company) } }
+
+data Search is http.Query { like: names.Name?, cursor: Text = "", limit: PageSize = 50 }
+
+fn list(_: SignedIn<Text>, request: Request, search: Search) -> Listing<CompanyView> {
+  database.read(request, state => {
+    listing(match search.like {
+      some(name) => state.companies
+        .all_with_key(it => it.brand, names.brand(name))
+        .page(search.cursor, search.limit, (id, company) => view(id, company))
+      none =>
+        state.companies.all().page(search.cursor, search.limit, (id, company) => view(id, company))
+    })
+  })
+}
+
+data CompanyDetail is Json { company: Flat<CompanyView>, family: companies.Family }
+
+fn show(_: SignedIn<Text>, request: Request, id: Str) -> CompanyDetail {
+  database.read(request, state => {
+    company = error.found(state.companies.get(id))
+    family = companies.family_of(state.companies, id)
+    CompanyDetail { company: Flat(view(id, company)), family }
+  })
+}
+
+fn add(caller: Staff<Text>, request: Request, company: Company) -> Response {
+  database.write(request, caller, (state, tx) => {
+    id = tx.new_id()
+    save(edit state, id, company)
+    Created(view(id, company)).respond()
+  })
+}
+
+fn change(caller: Staff<Text>, request: Request, id: Str, patch: http.Patch<Company>) -> Response {
+  database.write(request, caller, (state, _) => {
+    // allow(mass-assignment): a manager may change every field of a company.
+    company = patch.applied_to(error.found(state.companies.get(id)))
+    save(edit state, id, company)
+    http.json_of(200, view(id, company))
+  })
+}
+
+fn save(edit state: State, id: Str, company: Company) {
+  if company.parent is some(parent) {
+    _ = error.check_field("parent", state.companies.get(parent), "must be a company's id")
+    if companies.lineage(state.companies, parent).has(id) {
+      fail error.conflict("a company can't be its own ancestor", code: "parent_loop")
+    }
+  }
+
+  if state.companies.has_conflict(id, company) {
+    fail error.conflict("another company has that name or alias", code: "name_taken")
+  }
+
+  state.companies.put(id, company)
+}
