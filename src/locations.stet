@@ -11,3 +11,11 @@ fn is_location(code: Str) -> Bool {
 
 expect is_location(each("DE", "US-CA", "FR-75C"))
 expect not is_location(each("", "de", "DEU", "US-", "US-CA-1", "-CA"))
+
+// A country contains its regions.
+pub fn contains(area: Str, location: Str) -> Bool {
+  area == location or area == location.cut('-').0
+}
+
+expect contains("US", each("US", "US-CA")) and contains("US-CA", "US-CA")
+expect not contains("US-CA", each("US", "US-TX", "CA")) and not contains("CA", "US-CA")

@@ -13,6 +13,7 @@ import ./roles { Role }
 import ./routes/absences
 import ./routes/companies
 import ./routes/reps
+import ./routes/territories
 import ./routes/users
 import ./state { database }
 
@@ -21,6 +22,7 @@ fn add_routes(edit router: http.Router<Text>) {
   reps.add_routes(edit router)
   absences.add_routes(edit router)
   companies.add_routes(edit router)
+  territories.add_routes(edit router)
   router.health("/healthz", () => true)
 }
 

@@ -6,6 +6,7 @@ import ./calendar { Shift }
 import ./companies { Company }
 import ./main
 import ./samples { at }
+import ./territories { Plan, Territory }
 
 pub fn with_server(scene: fn()) {
   scenarios.run(main.main, settings: ["ADMIN_NAME=boss", "ADMIN_PASSWORD=boss password"], scene)
@@ -48,4 +49,27 @@ pub fn add_company(manager: TestClient, name: Str, location: Str, parent: Text? 
 
 pub fn set_parent(manager: TestClient, company: Str, parent: Str) -> Reply {
   manager.patch("/companies/{company}", json.object().put("parent", parent).finish())
+}
+
+pub fn owner_of(user: TestClient, company: Str) -> Text {
+  user.get("/companies/{company}").text_at("ownership.owner")
+}
+
+pub fn plan_json(germany: Str, france: Str) -> Text {
+  json.encode(Plan {
+    territories: [
+      Territory { name: "Germany", rep: germany, locations: ["DE"] },
+      Territory { name: "France", rep: france, locations: ["FR"] },
+    ],
+    fallback: "cy",
+  })
+}
+
+// Gives Germany to Ann, France to Bo and the rest to Cy. Returns the admin and an assistant.
+pub fn open_office() -> (TestClient, TestClient) {
+  boss = log_in("boss")
+  for rep in ["ann", "bo", "cy"] { expect put_rep(boss, rep).status() == 200 }
+  expect boss.put("/territories", plan_json("ann", "bo")).status() == 200
+  expect add_user(boss, "sam", "assistant").status() == 201
+  (boss, log_in("sam"))
 }

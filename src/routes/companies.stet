@@ -6,6 +6,7 @@ import server/http { Created, Reply, Request, Response, SignedIn, Staff }
 import server/verbs { Verbs }
 import ../companies { Company }
 import ../names
+import ../ownership { Ownership }
 import ../state { State, database }
 import ./paging { Listing, PageSize, listing }
 
@@ -36,13 +37,21 @@ fn list(_: SignedIn<Text>, request: Request, search: Search) -> Listing<CompanyV
   })
 }
 
-data CompanyDetail is Json { company: Flat<CompanyView>, family: companies.Family }
+data CompanyDetail is Json {
+  company: Flat<CompanyView>,
+  family: companies.Family,
+  ownership: Ownership?,
+}
 
 fn show(_: SignedIn<Text>, request: Request, id: Str) -> CompanyDetail {
   database.read(request, state => {
     company = error.found(state.companies.get(id))
     family = companies.family_of(state.companies, id)
-    CompanyDetail { company: Flat(view(id, company)), family }
+    CompanyDetail {
+      company: Flat(view(id, company)),
+      family,
+      ownership: ownership.of_company(state, id),
+    }
   })
 }
 

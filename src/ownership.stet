@@ -1,0 +1,38 @@
+// Who owns an account, and why. An account is a whole family of companies.
+import json { Json }
+import ./companies { Company, Family }
+import ./state { State }
+import ./territories { Plan }
+
+pub data TerritoryRule { territory: Text }
+pub data ParentRule { territory: Text, head: Text }
+
+pub type Rule = parent_territory(ParentRule) | territory(TerritoryRule) | fallback
+pub Rule is Json { tag = :member("kind") }
+
+pub data Ownership is Json { owner: Text, rule: Rule }
+
+// All that decides who owns a family. Meetings, absences and deputies aren't here, which is why
+// covering a meeting can't win anyone the account.
+pub data Account { head_id: Text, head: Company }
+
+pub fn decide(plan: Plan, account: Account, company_id: Str) -> Ownership {
+  territory = plan.territories.first_where(it => it.covers(account.head))
+    else return Ownership { owner: plan.fallback, rule: :fallback }
+  rule: Rule = if company_id == account.head_id {
+    :territory(TerritoryRule { territory: territory.name })
+  } else {
+    :parent_territory(ParentRule { territory: territory.name, head: account.head_id })
+  }
+
+  Ownership { owner: territory.rep, rule }
+}
+
+pub fn account_of(state: State, family: Family) -> Account {
+  Account { head_id: family.head, head: companies.stored(state.companies, family.head) }
+}
+
+// Returns none only before the first territory plan is saved.
+pub fn of_company(state: State, id: Str) -> Ownership? {
+  decide(try state.plan(), account_of(state, companies.family_of(state.companies, id)), id)
+}

@@ -1,0 +1,37 @@
+import ./companies { Employees }
+import ./locations { Location }
+import ./territories { Territory }
+
+const sample_plan = Plan {
+  territories: [
+    Territory { name: "Enterprise", rep: "eve", min_employees: 5_000 },
+    Territory { name: "Small California", rep: "cy", locations: ["US-CA"], max_employees: 99 },
+    Territory { name: "America", rep: "ann", locations: ["US", "CA"] },
+  ],
+  fallback: "flo",
+}
+
+fn account_in(location: Location, employees: Employees) -> Account {
+  Account { head_id: "head", head: Company { name: "Acme", location, employees } }
+}
+
+fn owner_in(location: Location, employees: Employees) -> Text {
+  decide(sample_plan, account_in(location, employees), "head").owner
+}
+
+test "the first territory that fits wins, and its size limits are inclusive" {
+  expect owner_in("US-CA", each(0, 99)) == "cy"
+  expect owner_in("US-CA", each(100, 4_999)) == "ann"
+  expect owner_in(each("US-CA", "JP"), 5_000) == "eve"
+  expect owner_in(each("US", "US-TX", "CA"), 10) == "ann"
+}
+
+test "the rule says whether the territory was the company's own, its parent's or none" {
+  account = account_in("US", 10)
+  expect decide(sample_plan, account, "head").rule
+    == :territory(TerritoryRule { territory: "America" })
+  expect decide(sample_plan, account, "branch").rule
+    == :parent_territory(ParentRule { territory: "America", head: "head" })
+  expect decide(sample_plan, account_in("JP", 10), "head")
+    == Ownership { owner: "flo", rule: :fallback }
+}
