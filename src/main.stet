@@ -12,6 +12,7 @@ import server/saved_state
 import ./roles { Role }
 import ./routes/absences
 import ./routes/companies
+import ./routes/deals
 import ./routes/reps
 import ./routes/territories
 import ./routes/users
@@ -23,6 +24,7 @@ fn add_routes(edit router: http.Router<Text>) {
   absences.add_routes(edit router)
   companies.add_routes(edit router)
   territories.add_routes(edit router)
+  deals.add_routes(edit router)
   router.health("/healthz", () => true)
 }
 

@@ -1,22 +1,35 @@
 // Who owns an account, and why. An account is a whole family of companies.
+import error
 import json { Json }
 import ./companies { Company, Family }
+import ./deals { OpenDeal }
 import ./state { State }
 import ./territories { Plan }
 
+pub data DealRule { deal: Text, company: Text }
 pub data TerritoryRule { territory: Text }
 pub data ParentRule { territory: Text, head: Text }
 
-pub type Rule = parent_territory(ParentRule) | territory(TerritoryRule) | fallback
+pub type Rule =
+  | open_deal(DealRule)
+  | parent_territory(ParentRule)
+  | territory(TerritoryRule)
+  | fallback
+
 pub Rule is Json { tag = :member("kind") }
 
 pub data Ownership is Json { owner: Text, rule: Rule }
 
 // All that decides who owns a family. Meetings, absences and deputies aren't here, which is why
 // covering a meeting can't win anyone the account.
-pub data Account { head_id: Text, head: Company }
+pub data Account { head_id: Text, head: Company, open_deals: List<OpenDeal> }
 
 pub fn decide(plan: Plan, account: Account, company_id: Str) -> Ownership {
+  if account.open_deals.min_by(it => it.id[..]) is some(oldest) {
+    deal = DealRule { deal: oldest.id, company: oldest.company }
+    return Ownership { owner: oldest.rep, rule: :open_deal(deal) }
+  }
+
   territory = plan.territories.first_where(it => it.covers(account.head))
     else return Ownership { owner: plan.fallback, rule: :fallback }
   rule: Rule = if company_id == account.head_id {
@@ -29,10 +42,19 @@ pub fn decide(plan: Plan, account: Account, company_id: Str) -> Ownership {
 }
 
 pub fn account_of(state: State, family: Family) -> Account {
-  Account { head_id: family.head, head: companies.stored(state.companies, family.head) }
+  Account {
+    head_id: family.head,
+    head: companies.stored(state.companies, family.head),
+    open_deals: deals.open_in(state.deals, family),
+  }
 }
 
 // Returns none only before the first territory plan is saved.
 pub fn of_company(state: State, id: Str) -> Ownership? {
   decide(try state.plan(), account_of(state, companies.family_of(state.companies, id)), id)
+}
+
+pub fn required(state: State, company_id: Str) -> Ownership {
+  of_company(state, company_id)
+    else fail error.conflict("a manager has to save a territory plan first", code: "no_plan")
 }

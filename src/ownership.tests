@@ -12,7 +12,7 @@ const sample_plan = Plan {
 }
 
 fn account_in(location: Location, employees: Employees) -> Account {
-  Account { head_id: "head", head: Company { name: "Acme", location, employees } }
+  Account { head_id: "head", head: Company { name: "Acme", location, employees }, open_deals: [] }
 }
 
 fn owner_in(location: Location, employees: Employees) -> Text {

@@ -73,3 +73,10 @@ pub fn open_office() -> (TestClient, TestClient) {
   expect add_user(boss, "sam", "assistant").status() == 201
   (boss, log_in("sam"))
 }
+
+pub fn open_deal(manager: TestClient, company: Str, rep: Text? = none) -> Reply {
+  manager.post(
+    "/deals",
+    json.object().put("company", company).put("title", "Renewal").put("rep", rep).finish(),
+  )
+}

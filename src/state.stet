@@ -3,6 +3,7 @@ import server/saved_state { Tx }
 import server/store
 import ./calendar { Absence }
 import ./companies { Companies }
+import ./deals { Deals }
 import ./reps { Rep }
 import ./roles { Role }
 import ./territories { Plan }
@@ -12,6 +13,7 @@ pub type State {
   pub absences: store.Table<(Text, Text), Absence> = store.Table(),  // by representative and id
   pub companies: Companies = store.Table.new(max_rows: 100_000),
   pub plans: store.Table<Int, Plan> = store.Table(),  // by version, from 1
+  pub deals: Deals = store.Table(),
 }
 
 pub State is store.Tables
@@ -27,10 +29,11 @@ pub State is saved_state.Stored {
   // This runs after every change, whichever route made it. If a rule is broken, nothing is saved.
   fn rules(before: State, after: State, edit tx: Tx) {
     // A new table won't compile until it's listed here.
-    State { reps: _, absences: _, companies: _, plans: _ } = after
+    State { reps: _, absences: _, companies: _, plans: _, deals: _ } = after
 
     is_setup_unchanged = after.reps.all_changes(before.reps, (_, _, _) => false)
       and after.plans.all_changes(before.plans, (_, _, _) => false)
+      and after.deals.all_changes(before.deals, (_, _, _) => false)
       and after.companies.all_old_rows(before.companies, _ => false)
     tx.guard_rule(
       "only managers change what decides ownership",

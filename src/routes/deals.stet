@@ -1,0 +1,75 @@
+// The routes for deals.
+import error
+import format { Flat }
+import json { Json }
+import server/http { Created, Reply, Request, Response, SignedIn, Staff }
+import server/verbs { Verbs }
+import ../deals { Deal }
+import ../names { Name }
+import ../ownership
+import ../state { State, database }
+import ./paging { Listing, Paging, listing }
+
+pub fn add_routes(edit router: http.Router<Text>) {
+  router.read("GET /deals", list)
+  router.write("POST /deals", open)
+  router.write("POST /deals/:id/close", close)
+}
+
+data DealView is Json { id: Text, deal: Flat<Deal> }
+
+fn view(id: Str, deal: Deal) -> DealView { DealView { id, deal: Flat(deal) } }
+
+fn list(_: SignedIn<Text>, request: Request, wanted: Paging) -> Listing<DealView> {
+  database.read(
+    request,
+    state => listing(
+      state.deals.all().page(wanted.cursor, wanted.limit, (id, deal) => view(id, deal))
+    ),
+  )
+}
+
+data NewDeal is Json { company: Text, title: Name, rep: Text? }
+
+fn open(caller: Staff<Text>, request: Request, new: NewDeal) -> Response {
+  database.write(request, caller, (state, tx) => {
+    _ = error.check_field("company", state.companies.get(new.company), "must be a company's id")
+    id = tx.new_id()
+    deal = Deal {
+      company: new.company,
+      title: new.title,
+      rep: rep_for(state, new),
+      opened_at: tx.now,
+    }
+
+    state.deals.insert(id, deal)
+    Created(view(id, deal)).respond()
+  })
+}
+
+// A deal goes to the account's owner, unless the manager names someone else who may have it.
+fn rep_for(state: State, new: NewDeal) -> Text {
+  current = ownership.required(state, new.company)
+  rep = new.rep else current.owner
+  if rep == current.owner { return rep }
+
+  _ = error.check_field("rep", state.reps.get(rep), "must be a representative's id")
+  if current.rule is :open_deal(_) {
+    fail error.conflict("someone else has an open deal with this family", code: "deal_conflict")
+  }
+
+  rep
+}
+
+fn close(caller: Staff<Text>, request: Request, id: Str) -> Response {
+  database.write(request, caller, (state, tx) => {
+    var deal = error.found(state.deals.get(id))
+    if deal.closed_at is not none {
+      fail error.conflict("the deal is already closed", code: "closed")
+    }
+
+    deal.closed_at = tx.now
+    state.deals.put(id, deal)
+    http.json_of(200, view(id, deal))
+  })
+}
