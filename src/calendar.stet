@@ -48,7 +48,8 @@ pub fn Calendar.is_free(self, slot: Slot) -> Bool {
 }
 
 // A search for free time gives up after a year.
-const searched_quarters = 366 * 24 * 4
+pub const search_window = 24h * 366
+const searched_quarters = search_window.ms() / ms_per_quarter
 
 // Returns the first `limit` free slots that start at `from` or later.
 pub fn Calendar.free_slots(self, from: Moment, minutes: Minutes, limit: Int) -> List<Slot> {

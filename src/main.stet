@@ -13,6 +13,8 @@ import ./roles { Role }
 import ./routes/absences
 import ./routes/companies
 import ./routes/deals
+import ./routes/meetings
+import ./routes/offers
 import ./routes/reps
 import ./routes/territories
 import ./routes/users
@@ -25,6 +27,8 @@ fn add_routes(edit router: http.Router<Text>) {
   companies.add_routes(edit router)
   territories.add_routes(edit router)
   deals.add_routes(edit router)
+  offers.add_routes(edit router)
+  meetings.add_routes(edit router)
   router.health("/healthz", () => true)
 }
 

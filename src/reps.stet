@@ -13,5 +13,15 @@ pub type ZoneName = Text
   where tzdata.load(it) is not none, "must be a time zone, such as Europe/Berlin"
 
 pub type Hours = List<Shift> where it.size <= 50
+pub type WaitDays = Int where 0 <= it <= 365
 
-pub data Rep is Json { name: Name, time_zone: ZoneName, hours: Hours }
+pub data Rep is Json {
+  name: Name,
+  time_zone: ZoneName,
+  hours: Hours,
+  deputy: RepId? = none,
+  max_wait_days: WaitDays = 7,
+}
+
+// Returns how long a customer may wait for this representative before their deputy is offered.
+pub fn Rep.max_wait(self) -> Duration { 24h * @max_wait_days }

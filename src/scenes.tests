@@ -1,10 +1,12 @@
 // Helpers for tests that run the real server on a simulated network, disk and clock. A scene starts
 // on Monday 2027-03-01, just after 09:00 UTC.
 import json
+import time
 import server/scenarios { Reply, TestClient, anonymous, as_user }
 import ./calendar { Shift }
 import ./companies { Company }
 import ./main
+import ./prospects { Prospect }
 import ./samples { at }
 import ./territories { Plan, Territory }
 
@@ -23,7 +25,12 @@ pub fn add_user(staff: TestClient, name: Str, role: Str) -> Reply {
 }
 
 // Saves a representative who works from 9 to 5 on weekdays.
-pub fn put_rep(manager: TestClient, id: Str, time_zone: Str = "UTC") -> Reply {
+pub fn put_rep(
+  manager: TestClient,
+  id: Str,
+  time_zone: Str = "UTC",
+  deputy: Text? = none,
+) -> Reply {
   hours = json.decode<List<Shift>>(
     `[{"days":["mon","tue","wed","thu","fri"],"start":"09:00","end":"17:00"}]`
   ) catch _ {
@@ -31,7 +38,7 @@ pub fn put_rep(manager: TestClient, id: Str, time_zone: Str = "UTC") -> Reply {
   }
 
   rep = json.object().put("name", id.upper_ascii()).put("time_zone", time_zone).put("hours", hours)
-  manager.put("/reps/{id}", rep.finish())
+  manager.put("/reps/{id}", rep.put("deputy", deputy).finish())
 }
 
 pub fn add_absence(user: TestClient, rep: Str, start: Str, end: Str) -> Reply {
@@ -79,4 +86,21 @@ pub fn open_deal(manager: TestClient, company: Str, rep: Text? = none) -> Reply 
     "/deals",
     json.object().put("company", company).put("title", "Renewal").put("rep", rep).finish(),
   )
+}
+
+pub fn prospect(company: Str, location: Str, parent: Text? = none) -> Prospect {
+  Prospect { company, location, employees: 100, parent }
+}
+
+pub fn ask(user: TestClient, about: Prospect, from: Moment? = none) -> Reply {
+  user.post("/offers", json.object().put("prospect", about).put("from", from).finish())
+}
+
+pub fn time_at(reply: Reply, path: Str) -> Moment {
+  time.parse(reply.text_at(path)) else panic("that's a time")
+}
+
+pub fn book_at(user: TestClient, about: Prospect, host: Str, start: Str) -> Reply {
+  meeting = json.object().put("prospect", about).put("contact", "Kim").put("host", host)
+  user.post("/meetings", meeting.put("start", at(start)).finish())
 }

@@ -4,6 +4,7 @@ import server/store
 import ./calendar { Absence }
 import ./companies { Companies }
 import ./deals { Deals }
+import ./meetings { Meetings }
 import ./reps { Rep }
 import ./roles { Role }
 import ./territories { Plan }
@@ -14,6 +15,7 @@ pub type State {
   pub companies: Companies = store.Table.new(max_rows: 100_000),
   pub plans: store.Table<Int, Plan> = store.Table(),  // by version, from 1
   pub deals: Deals = store.Table(),
+  pub meetings: Meetings = store.Table(),
 }
 
 pub State is store.Tables
@@ -29,7 +31,7 @@ pub State is saved_state.Stored {
   // This runs after every change, whichever route made it. If a rule is broken, nothing is saved.
   fn rules(before: State, after: State, edit tx: Tx) {
     // A new table won't compile until it's listed here.
-    State { reps: _, absences: _, companies: _, plans: _, deals: _ } = after
+    State { reps: _, absences: _, companies: _, plans: _, deals: _, meetings: _ } = after
 
     is_setup_unchanged = after.reps.all_changes(before.reps, (_, _, _) => false)
       and after.plans.all_changes(before.plans, (_, _, _) => false)

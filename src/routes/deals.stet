@@ -4,6 +4,7 @@ import format { Flat }
 import json { Json }
 import server/http { Created, Reply, Request, Response, SignedIn, Staff }
 import server/verbs { Verbs }
+import ../companies
 import ../deals { Deal }
 import ../names { Name }
 import ../ownership
@@ -56,6 +57,16 @@ fn rep_for(state: State, new: NewDeal) -> Text {
   _ = error.check_field("rep", state.reps.get(rep), "must be a representative's id")
   if current.rule is :open_deal(_) {
     fail error.conflict("someone else has an open deal with this family", code: "deal_conflict")
+  }
+
+  family = companies.family_of(state.companies, new.company).members
+  if family.any(
+    company => state.meetings.count_by(it => it.company_and_deputy, (company, rep)) > 0
+  ) {
+    fail error.conflict(
+      "a deputy can't acquire an account that they cover",
+      code: "deputy_cannot_own",
+    )
   }
 
   rep

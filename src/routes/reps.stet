@@ -1,4 +1,5 @@
 // The routes for representatives.
+import error
 import format { Flat }
 import json { Json }
 import server/http { Request, Response, SignedIn, Staff }
@@ -25,6 +26,13 @@ fn list(_: SignedIn<Text>, request: Request, wanted: Paging) -> Listing<RepView>
 
 fn save(caller: Staff<Text>, request: Request, id: RepId, rep: Rep) -> Response {
   database.write(request, caller, (state, _) => {
+    if rep.deputy is some(deputy) {
+      error.check(
+        deputy != id and state.reps.has(deputy),
+        "deputy must be another representative's id",
+      )
+    }
+
     state.reps.put(id, rep)
     http.json_of(200, RepView { id, rep: Flat(rep) })
   })

@@ -13,3 +13,12 @@ test "a representative survives a crash, and strangers can't see them" with scen
     expect anonymous().get("/reps").status() == 401
   })
 }
+
+test "a deputy has to be another representative" with scenarios {
+  with_server(() => {
+    boss = log_in("boss")
+    _ = put_rep(boss, "ann")
+    expect put_rep(boss, "ann", deputy: "ann").status() == 400
+    expect put_rep(boss, "ann", deputy: "nobody").status() == 400
+  })
+}

@@ -1,0 +1,65 @@
+// Promising a time to a customer.
+import error
+import ./calendar
+import ./meetings { HostRole, Meeting }
+import ./names { Name }
+import ./offers { Wish }
+import ./ownership
+import ./slots { Slot, Start }
+import ./state { State }
+
+// One of an offer's times, with what was asked for to get that offer.
+pub data Choice { wish: Wish, host: Text, start: Start }
+
+fn Choice.slot(self) -> Slot { Slot { start: @start, minutes: @wish.minutes } }
+
+// A territory change may hand over every upcoming meeting at once, and has to fit in one change.
+const max_upcoming = 10_000
+
+pub fn new_meeting(
+  state: State,
+  company: Str,
+  contact: Name,
+  choice: Choice,
+  user: Str,
+  now: Moment,
+) -> Meeting {
+  if state.meetings.all_by(it => it.start).after(now).count() >= max_upcoming {
+    fail error.conflict("there are too many upcoming meetings", code: "too_many_meetings")
+  }
+
+  decided = ownership.required(state, company)
+  host_role = check_choice(state, decided.owner, choice)
+  Meeting {
+    company,
+    contact,
+    slot: choice.slot(),
+    ownership: decided,
+    host: choice.host,
+    host_role,
+    booked_by: user,
+  }
+}
+
+// Fails unless the choice is still on offer. The owner's own times always are, since a customer may
+// prefer to wait.
+fn check_choice(state: State, owner: Str, choice: Choice) -> HostRole {
+  Choice { wish, host, start } = choice
+  error.check(
+    wish.from <= start < wish.from + calendar.search_window,
+    "start must be in the future, and in the year after from",
+  )
+
+  if host != owner and not offers.is_cover_offered(state, owner, host, wish, start) {
+    fail error.conflict(
+      "that host isn't on offer for this account at that time",
+      code: "wrong_host",
+    )
+  }
+
+  if not offers.calendar_of(state, host, start).is_free(choice.slot()) {
+    fail error.conflict("the host isn't free at that time", code: "not_free")
+  }
+
+  if host == owner { :owner } else { :deputy }
+}

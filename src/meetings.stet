@@ -1,0 +1,49 @@
+// Meetings. The owner is whose account it is, and the host is who attends.
+import json { Json }
+import server/store
+import ./names { Name }
+import ./ownership { Ownership }
+import ./slots { Quarter, Slot }
+
+pub type HostRole = owner | deputy
+
+pub data Meeting is Json {
+  company: Text,
+  contact: Name,
+  slot: Slot,
+  ownership: Ownership,
+  host: Text,
+  host_role: HostRole,
+  booked_by: Text,
+} where (host == ownership.owner) == (host_role is :owner)
+
+pub data MeetingIndexes {
+  busy: store.Index<(Text, Quarter)>,
+  start: store.Index<Moment>,
+  host_and_start: store.Index<(Text, Moment)>,
+  company_and_deputy: store.Index<(Text, Text)>,
+}
+
+pub MeetingIndexes is store.Indexes<Text, Meeting> {
+  fn add_keys(edit self, _id: Text, meeting: Meeting) {
+    @start.add(meeting.slot.start)
+    @host_and_start.add((meeting.host, meeting.slot.start))
+    if meeting.host_role is :deputy { @company_and_deputy.add((meeting.company, meeting.host)) }
+
+    // This makes the store refuse any change that would book someone twice.
+    for quarter in meeting.slot.quarters() { @busy.add_unique((meeting.host, quarter)) }
+  }
+}
+
+pub type Meetings = store.Table<Text, Meeting, store.InMemory, MeetingIndexes>
+
+// Returns the quarters taken by a host's meetings, including any that's under way at `from`.
+pub fn booked_quarters(meetings: Meetings, host: Str, from: Moment) -> Set<Quarter> {
+  var booked = Set<Quarter>()
+  earliest = from - 1m * slots.max_minutes
+  for row in meetings.all_by(it => it.host_and_start).under(host).from((host, earliest)) {
+    booked.extend(row.value().slot.quarters())
+  }
+
+  booked
+}

@@ -1,0 +1,52 @@
+// Matches what an assistant enters about a prospect with the companies on record.
+import error
+import json { Json }
+import ./companies { Companies, Company, Employees }
+import ./locations { Location }
+import ./names { Name }
+import ./state { State }
+
+pub data Prospect is Json {
+  company: Name,
+  location: Location,
+  employees: Employees,
+  parent: Text? = none,
+}
+
+// Returns the id of the prospect's company, which is added as `new_id` if it isn't on record. One
+// that's on record is left as it is, so that nobody can steer it to another owner by what they
+// enter.
+pub fn find_or_add(edit state: State, prospect: Prospect, new_id: Str) -> Text {
+  Prospect { company: name, location, employees, parent } = prospect
+  if parent is some(parent_id) {
+    _ = error.check_field(
+      "prospect.parent",
+      state.companies.get(parent_id),
+      "must be a company's id",
+    )
+  }
+
+  (id, _) = state.companies.find(it => it.name, names.key(name)) else {
+    state.companies.insert(new_id, Company { name, location, employees, parent })
+    return new_id
+  }
+
+  if parent is some(parent_id)
+      and not companies.family_of(state.companies, id).members.has(parent_id) {
+    fail error.conflict(
+      "that company is on record in another family, which a manager can change",
+      code: "other_family",
+    )
+  }
+
+  id
+}
+
+// Returns some companies of other families whose names begin as this one's does. They may be
+// relatives that nobody has linked yet.
+pub fn lookalikes(all: Companies, id: Str) -> List<Text> {
+  family = Set.of(companies.family_of(all, id).members)
+  brand = names.brand(companies.stored(all, id).name)
+  strangers = all.all_with_key(it => it.brand, brand).keys().filter(other => not family.has(other))
+  strangers.first_items(10)
+}

@@ -1,0 +1,45 @@
+import server/scenarios
+import ../samples { at }
+import ../scenes {
+  add_absence, ask, book_at, open_deal, open_office, owner_of, prospect, put_rep, time_at,
+  with_server,
+}
+
+test "only the owner's free times can be booked" with scenarios {
+  with_server(() => {
+    (_, sam) = open_office()
+    acme = prospect("Acme", "DE")
+    expect book_at(sam, acme, "bo", "03-02T09:00").text_at("error") == "wrong_host"
+    expect book_at(sam, acme, "ann", "03-02T16:45").text_at("error") == "not_free"
+    expect book_at(sam, acme, "ann", "03-02T09:05").status() == 400
+    expect book_at(sam, acme, "ann", "03-01T09:00").status() == 400
+    expect sam.get("/companies").int_at("items.size") == 0
+
+    id = book_at(sam, acme, "ann", "03-02T09:00").text_at("id")
+    expect sam.get("/meetings/{id}").text_at("ownership.rule.territory") == "Germany"
+    expect book_at(sam, prospect("Zeta", "DE"), "ann", "03-02T09:15").text_at("error") == "not_free"
+    expect time_at(ask(sam, acme, at("03-02T09:15")), "offer.times.0") == at("03-02T09:30")
+  })
+}
+
+test "a deputy covers a meeting and never acquires the account" with scenarios {
+  with_server(() => {
+    (boss, sam) = open_office()
+    acme = prospect("Acme", "DE")
+    _ = put_rep(boss, "ann", deputy: "bo")
+    _ = add_absence(sam, "ann", "03-01T00:00", "03-15T00:00")
+    expect book_at(sam, acme, "cy", "03-01T10:00").text_at("error") == "wrong_host"
+    expect book_at(sam, acme, "bo", "03-15T09:00").text_at("error") == "wrong_host"
+
+    covered = book_at(sam, acme, "bo", "03-01T10:00")
+    expect covered.text_at("host_role") == "deputy" and covered.text_at("ownership.owner") == "ann"
+
+    scenarios.wait(2h)
+    company = covered.text_at("company")
+    lyon =
+      book_at(sam, prospect("Acme Lyon", "FR", company), "ann", "03-15T09:00").text_at("company")
+    expect owner_of(sam, company) == "ann"
+    expect open_deal(boss, lyon, "bo").text_at("error") == "deputy_cannot_own"
+    expect open_deal(boss, lyon).text_at("rep") == "ann"
+  })
+}

@@ -1,0 +1,62 @@
+import server/scenarios
+import ../samples { at }
+import ../scenes {
+  add_absence, add_company, ask, open_office, prospect, put_rep, time_at, with_server,
+}
+
+test "a prospect is offered its owner's times, and asking saves nothing" with scenarios {
+  with_server(() => {
+    (_, sam) = open_office()
+    reply = ask(sam, prospect("Acme", "DE-BY"))
+    expect reply.json_at("ownership")
+      == `{"owner":"ann","rule":{"kind":"territory","territory":"Germany"}}`
+    expect reply.text_at("offer.host") == "ann"
+    expect time_at(reply, "offer.times.0") == at("03-01T09:15")
+    expect sam.get("/companies").int_at("items.size") == 0
+  })
+}
+
+test "the record decides for a known company, and the parent for a new branch" with scenarios {
+  with_server(() => {
+    (boss, sam) = open_office()
+    (acme, zeta) = (add_company(boss, "Acme", "DE"), add_company(boss, "Zeta", "FR"))
+    expect ask(sam, prospect(" ACME.", "FR")).text_at("ownership.owner") == "ann"
+    expect ask(sam, prospect("Acme", "FR", zeta)).text_at("error") == "other_family"
+
+    unlinked = ask(sam, prospect("Acme Lyon", "FR"))
+    expect unlinked.text_at("ownership.owner") == "bo"
+      and unlinked.text_at("lookalikes.0.id") == acme
+    linked = ask(sam, prospect("Acme Lyon", "FR", acme))
+    expect linked.text_at("ownership.owner") == "ann" and linked.int_at("lookalikes.size") == 0
+  })
+}
+
+test "a deputy is offered only if the wait is too long and they're free sooner" with scenarios {
+  with_server(() => {
+    (boss, sam) = open_office()
+    (acme, from) = (prospect("Acme", "DE"), at("03-02T09:00"))
+    expect put_rep(boss, "ann", deputy: "bo").status() == 200
+
+    _ = add_absence(sam, "ann", "03-02T00:00", "03-09T09:00")  // The wait is exactly seven days.
+    expect ask(sam, acme, from).text_at("offer.host") == "ann"
+
+    _ = add_absence(sam, "ann", "03-09T09:00", "03-09T09:01")
+    covered = ask(sam, acme, from)
+    expect covered.text_at("offer.host") == "bo" and covered.text_at("ownership.owner") == "ann"
+    expect time_at(covered, "offer.times.0") == from
+    expect time_at(covered, "offer.owner_next_free") == at("03-09T09:15")
+
+    _ = add_absence(sam, "bo", "03-02T00:00", "03-09T09:15")
+    expect ask(sam, acme, from).text_at("offer.host") == "ann"
+  })
+}
+
+test "an offer needs a plan, and is never in the past or absurdly far ahead" with scenarios {
+  with_server(() => {
+    acme = prospect("Acme", "DE")
+    expect ask(scenes.log_in("boss"), acme).text_at("error") == "no_plan"
+    (_, sam) = open_office()
+    expect time_at(ask(sam, acme, Moment.epoch()), "offer.times.0") == at("03-01T09:15")
+    expect ask(sam, acme, Moment.from_seconds(253_402_300_799)).status() == 400
+  })
+}
