@@ -1,7 +1,7 @@
 // Promising a time to a customer.
 import error
 import ./calendar
-import ./meetings { HostRole, Meeting }
+import ./meetings { HostRole, Meeting, Rescheduling }
 import ./names { Name }
 import ./offers { Wish }
 import ./ownership
@@ -38,6 +38,23 @@ pub fn new_meeting(
     host: choice.host,
     host_role,
     booked_by: user,
+  }
+}
+
+const max_reschedulings = 100
+
+// `others` has to be without this meeting, so that its new time may overlap its old one.
+pub fn reschedule(others: State, edit meeting: Meeting, choice: Choice, user: Str, now: Moment) {
+  if meeting.reschedulings.size >= max_reschedulings {
+    fail error.conflict("cancel this meeting and book another", code: "too_many_reschedulings")
+  }
+
+  meeting = Meeting {
+    ..meeting,
+    slot: choice.slot(),
+    host: choice.host,
+    host_role: check_choice(others, meeting.ownership.owner, choice),
+    reschedulings: meeting.reschedulings + [Rescheduling { previous: meeting.slot, user, at: now }],
   }
 }
 

@@ -4,8 +4,12 @@ import server/store
 import ./names { Name }
 import ./ownership { Ownership }
 import ./slots { Quarter, Slot }
+import ./state { State }
 
 pub type HostRole = owner | deputy
+
+// A time that was promised, and who agreed another with the customer.
+pub data Rescheduling { previous: Slot, user: Text, at: Moment }
 
 pub data Meeting is Json {
   company: Text,
@@ -15,7 +19,22 @@ pub data Meeting is Json {
   host: Text,
   host_role: HostRole,
   booked_by: Text,
+  reschedulings: List<Rescheduling> = [],
+  canceled_by: Text? = none,
 } where (host == ownership.owner) == (host_role is :owner)
+
+pub fn Meeting.is_upcoming(self, now: Moment) -> Bool { @canceled_by is none and now < @slot.start }
+
+pub type Status = booked | needs_rescheduling | past | canceled
+pub Status is Json
+
+// This isn't stored, so that it follows the clock and the host's absences.
+pub fn Meeting.status(self, state: State, now: Moment) -> Status {
+  if @canceled_by is not none { return :canceled }
+  if @slot.start <= now { return :past }
+  is_host_away = state.absences.all().under(@host).any(row => row.value().overlaps(@slot))
+  if is_host_away { :needs_rescheduling } else { :booked }
+}
 
 pub data MeetingIndexes {
   busy: store.Index<(Text, Quarter)>,
@@ -27,6 +46,8 @@ pub data MeetingIndexes {
 pub MeetingIndexes is store.Indexes<Text, Meeting> {
   fn add_keys(edit self, _id: Text, meeting: Meeting) {
     @start.add(meeting.slot.start)
+    if meeting.canceled_by is not none { return }
+
     @host_and_start.add((meeting.host, meeting.slot.start))
     if meeting.host_role is :deputy { @company_and_deputy.add((meeting.company, meeting.host)) }
 

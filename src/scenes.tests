@@ -104,3 +104,10 @@ pub fn book_at(user: TestClient, about: Prospect, host: Str, start: Str) -> Repl
   meeting = json.object().put("prospect", about).put("contact", "Kim").put("host", host)
   user.post("/meetings", meeting.put("start", at(start)).finish())
 }
+
+pub fn reschedule_to(user: TestClient, id: Str, host: Str, start: Str) -> Reply {
+  user.post(
+    "/meetings/{id}/reschedule",
+    json.object().put("host", host).put("start", at(start)).finish(),
+  )
+}

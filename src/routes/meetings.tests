@@ -1,8 +1,8 @@
 import server/scenarios
 import ../samples { at }
 import ../scenes {
-  add_absence, ask, book_at, open_deal, open_office, owner_of, prospect, put_rep, time_at,
-  with_server,
+  add_absence, ask, book_at, open_deal, open_office, owner_of, prospect, put_rep, reschedule_to,
+  time_at, with_server,
 }
 
 test "only the owner's free times can be booked" with scenarios {
@@ -41,5 +41,44 @@ test "a deputy covers a meeting and never acquires the account" with scenarios {
     expect owner_of(sam, company) == "ann"
     expect open_deal(boss, lyon, "bo").text_at("error") == "deputy_cannot_own"
     expect open_deal(boss, lyon).text_at("rep") == "ann"
+  })
+}
+
+test "an absence flags a meeting and keeps its time, until someone reschedules it" with scenarios {
+  with_server(() => {
+    (_, sam) = open_office()
+    id = book_at(sam, prospect("Acme", "DE"), "ann", "03-02T09:00").text_at("id")
+    other = book_at(sam, prospect("Zeta", "FR"), "bo", "03-02T09:00").text_at("id")
+    expect sam.get("/meetings?owner=bo").text_at("items.0.id") == other
+    expect sam.get("/meetings?host=cy").int_at("items.size") == 0
+
+    _ = add_absence(sam, "ann", "03-01T00:00", "03-02T09:10")
+    flagged = sam.get("/meetings?status=needs_rescheduling")
+    expect flagged.int_at("items.size") == 1 and flagged.text_at("items.0.id") == id
+    expect time_at(flagged, "items.0.slot.start") == at("03-02T09:00")
+
+    // The meeting doesn't stand in its own way.
+    expect time_at(sam.get("/meetings/{id}/offer"), "times.0") == at("03-02T09:15")
+    expect reschedule_to(sam, id, "ann", "03-02T09:00").text_at("error") == "not_free"
+    moved = reschedule_to(sam, id, "ann", "03-02T09:15")
+    expect moved.text_at("status") == "booked" and time_at(moved, "slot.start") == at("03-02T09:15")
+    expect time_at(moved, "reschedulings.0.previous.start") == at("03-02T09:00")
+  })
+}
+
+test "canceling frees the time, and a canceled or past meeting can't change" with scenarios {
+  with_server(() => {
+    (_, sam) = open_office()
+    first = book_at(sam, prospect("Acme", "DE"), "ann", "03-01T10:00").text_at("id")
+    expect sam.post("/meetings/{first}/cancel", "").text_at("status") == "canceled"
+    second = book_at(sam, prospect("Zeta", "DE"), "ann", "03-01T10:00").text_at("id")
+
+    scenarios.wait(1h)
+    expect sam.get("/meetings/{second}").text_at("status") == "past"
+    expect time_at(ask(sam, prospect("Acme", "DE")), "offer.times.0") == at("03-01T10:30")
+    for id in [first, second] {
+      expect reschedule_to(sam, id, "ann", "03-02T09:00").text_at("error") == "not_upcoming"
+      expect sam.post("/meetings/{id}/cancel", "").text_at("error") == "not_upcoming"
+    }
   })
 }
