@@ -1,0 +1,58 @@
+import ./samples { slot_at }
+
+fn pass(from: Str, to: Str, start: Str, is_possible: Bool = true) -> Transfer {
+  Transfer { from, to, slot: slot_at("03-02T{start}"), is_possible }
+}
+
+test "people can swap meetings at the same time" {
+  expect settle([pass("ann", "bo", "10:00"), pass("bo", "ann", "10:30")]) == [true, true]
+}
+
+test "of two meetings that want the same time, the first goes" {
+  expect settle([pass("ann", "cy", "10:00"), pass("bo", "cy", "10:30")]) == [true, false]
+}
+
+test "a meeting that can't go holds up the chain behind it" {
+  chain = [pass("ann", "bo", "10:00"), pass("bo", "cy", "10:00"), pass("cy", "di", "10:00", false)]
+  expect settle(chain) == [false, false, false]
+}
+
+test "a meeting that's turned back leaves room for another" {
+  wanted = [pass("ann", "bo", "10:30"), pass("cy", "bo", "11:00"), pass("bo", "di", "10:00", false)]
+  expect settle(wanted) == [false, true, false]
+}
+
+type Person = ann | bo | cy | di
+type Few = Int where 1 <= it <= 4
+
+fn overlap(a: Slot, b: Slot) -> Bool { a.start < b.end() and b.start < a.end() }
+
+test "nobody ends up booked twice, and a meeting stays only if it can't go" (
+  wishes: List<(Person, Person, Few, Few, Few)>,
+) {
+  var transfers = List<Transfer>()
+  for (from, to, start, length, luck) in wishes {
+    slot = Slot { start: slots.start_of(start * 2), minutes: length * 15 }
+    if from == to or transfers.any(it => it.from == from.name and overlap(it.slot, slot)) {
+      continue
+    }
+
+    transfers.push(Transfer { from: from.name, to: to.name, slot, is_possible: luck != 4 })
+  }
+
+  goes = settle(transfers)
+  var placed = List<(Text, Slot)>()
+  for index, it in transfers {
+    placed.push((if goes[index] { it.to } else { it.from }, it.slot))
+  }
+
+  for index, transfer in transfers {
+    hosts_then = placed.filter(it => overlap(it.1, transfer.slot)).map(it => it.0)
+    expect hosts_then.count(host => host == placed[index].0) == 1
+    if goes[index] {
+      expect transfer.is_possible
+    } else {
+      expect not transfer.is_possible or hosts_then.has(transfer.to)
+    }
+  }
+}
