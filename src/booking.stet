@@ -24,7 +24,7 @@ pub fn new_meeting(
   user: Str,
   now: Moment,
 ) -> Meeting {
-  if state.meetings.all_by(it => it.start).after(now).count() >= max_upcoming {
+  if state.meetings.all_by(it => it.uncanceled_start).after(now).count() >= max_upcoming {
     fail error.conflict("there are too many upcoming meetings", code: "too_many_meetings")
   }
 

@@ -6,7 +6,17 @@ import ./ownership { Ownership }
 import ./slots { Quarter, Slot }
 import ./state { State }
 
-pub type HostRole = owner | deputy
+// A former owner or deputy holds on to a promised time that the account's new owner can't make.
+pub table HostRole | is_former: Bool | is_deputy: Bool {
+  owner            | false           | false
+  deputy           | false           | true
+  former_owner     | true            | false
+  former_deputy    | true            | true
+}
+
+pub fn HostRole.former(self) -> HostRole {
+  if @is_deputy { :former_deputy } else { :former_owner }
+}
 
 // A time that was promised, and who agreed another with the customer.
 pub data Rescheduling { previous: Slot, user: Text, at: Moment }
@@ -33,12 +43,14 @@ pub fn Meeting.status(self, state: State, now: Moment) -> Status {
   if @canceled_by is not none { return :canceled }
   if @slot.start <= now { return :past }
   is_host_away = state.absences.all().under(@host).any(row => row.value().overlaps(@slot))
-  if is_host_away { :needs_rescheduling } else { :booked }
+  if is_host_away or @host_role.is_former { :needs_rescheduling } else { :booked }
 }
 
 pub data MeetingIndexes {
   busy: store.Index<(Text, Quarter)>,
   start: store.Index<Moment>,
+  uncanceled_start: store.Index<Moment>,
+  company_and_start: store.Index<(Text, Moment)>,
   host_and_start: store.Index<(Text, Moment)>,
   company_and_deputy: store.Index<(Text, Text)>,
 }
@@ -48,8 +60,10 @@ pub MeetingIndexes is store.Indexes<Text, Meeting> {
     @start.add(meeting.slot.start)
     if meeting.canceled_by is not none { return }
 
+    @uncanceled_start.add(meeting.slot.start)
+    @company_and_start.add((meeting.company, meeting.slot.start))
     @host_and_start.add((meeting.host, meeting.slot.start))
-    if meeting.host_role is :deputy { @company_and_deputy.add((meeting.company, meeting.host)) }
+    if meeting.host_role.is_deputy { @company_and_deputy.add((meeting.company, meeting.host)) }
 
     // This makes the store refuse any change that would book someone twice.
     for quarter in meeting.slot.quarters() { @busy.add_unique((meeting.host, quarter)) }
@@ -57,6 +71,14 @@ pub MeetingIndexes is store.Indexes<Text, Meeting> {
 }
 
 pub type Meetings = store.Table<Text, Meeting, store.InMemory, MeetingIndexes>
+
+pub fn upcoming(meetings: Meetings, now: Moment) -> List<Text> {
+  meetings.all_by(it => it.uncanceled_start).after(now).keys()
+}
+
+pub fn upcoming_with(meetings: Meetings, company: Str, now: Moment) -> List<Text> {
+  meetings.all_by(it => it.company_and_start).under(company).after((company, now)).keys()
+}
 
 // Returns the quarters taken by a host's meetings, including any that's under way at `from`.
 pub fn booked_quarters(meetings: Meetings, host: Str, from: Moment) -> Set<Quarter> {

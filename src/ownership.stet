@@ -24,7 +24,7 @@ pub data Ownership is Json { owner: Text, rule: Rule }
 // covering a meeting can't win anyone the account.
 pub data Account { head_id: Text, head: Company, open_deals: List<OpenDeal> }
 
-pub fn decide(plan: Plan, account: Account, company_id: Str) -> Ownership {
+pub fn decide(plan: Plan, account: Account, is_head: Bool) -> Ownership {
   if account.open_deals.min_by(it => it.id[..]) is some(oldest) {
     deal = DealRule { deal: oldest.id, company: oldest.company }
     return Ownership { owner: oldest.rep, rule: :open_deal(deal) }
@@ -32,7 +32,7 @@ pub fn decide(plan: Plan, account: Account, company_id: Str) -> Ownership {
 
   territory = plan.territories.first_where(it => it.covers(account.head))
     else return Ownership { owner: plan.fallback, rule: :fallback }
-  rule: Rule = if company_id == account.head_id {
+  rule: Rule = if is_head {
     :territory(TerritoryRule { territory: territory.name })
   } else {
     :parent_territory(ParentRule { territory: territory.name, head: account.head_id })
@@ -51,10 +51,29 @@ pub fn account_of(state: State, family: Family) -> Account {
 
 // Returns none only before the first territory plan is saved.
 pub fn of_company(state: State, id: Str) -> Ownership? {
-  decide(try state.plan(), account_of(state, companies.family_of(state.companies, id)), id)
+  family = companies.family_of(state.companies, id)
+  decide(try state.plan(), account_of(state, family), is_head: id == family.head)
 }
 
 pub fn required(state: State, company_id: Str) -> Ownership {
   of_company(state, company_id)
     else fail error.conflict("a manager has to save a territory plan first", code: "no_plan")
+}
+
+// Decides for the companies of many meetings in one State, and reads each family only once.
+pub type Lookup { plan: Plan?, known: Map<Text, Ownership> = Map() }
+
+pub fn Lookup.new(state: State) -> Lookup { Lookup { plan: state.plan() } }
+
+pub fn Lookup.of_company(edit self, state: State, id: Str) -> Ownership {
+  if not @known.has(id) {
+    plan = @plan else panic("nothing is booked before there's a plan")
+    family = companies.family_of(state.companies, id)
+    account = account_of(state, family)
+    for_branches = decide(plan, account, is_head: false)
+    for member in family.members { @known[member] = for_branches }
+    @known[family.head] = decide(plan, account, is_head: true)
+  }
+
+  @known.get(id) else panic("a company is in its own family")
 }

@@ -16,7 +16,7 @@ fn account_in(location: Location, employees: Employees) -> Account {
 }
 
 fn owner_in(location: Location, employees: Employees) -> Text {
-  decide(sample_plan, account_in(location, employees), "head").owner
+  decide(sample_plan, account_in(location, employees), is_head: true).owner
 }
 
 test "the first territory that fits wins, and its size limits are inclusive" {
@@ -28,10 +28,10 @@ test "the first territory that fits wins, and its size limits are inclusive" {
 
 test "the rule says whether the territory was the company's own, its parent's or none" {
   account = account_in("US", 10)
-  expect decide(sample_plan, account, "head").rule
+  expect decide(sample_plan, account, is_head: true).rule
     == :territory(TerritoryRule { territory: "America" })
-  expect decide(sample_plan, account, "branch").rule
+  expect decide(sample_plan, account, is_head: false).rule
     == :parent_territory(ParentRule { territory: "America", head: "head" })
-  expect decide(sample_plan, account_in("JP", 10), "head")
+  expect decide(sample_plan, account_in("JP", 10), is_head: true)
     == Ownership { owner: "flo", rule: :fallback }
 }

@@ -6,6 +6,7 @@ import server/http { Created, Reply, Request, Response, SignedIn, Staff }
 import server/verbs { Verbs }
 import ../companies
 import ../deals { Deal }
+import ../handover
 import ../names { Name }
 import ../ownership
 import ../state { State, database }
@@ -43,7 +44,7 @@ fn open(caller: Staff<Text>, request: Request, new: NewDeal) -> Response {
       opened_at: tx.now,
     }
 
-    state.deals.insert(id, deal)
+    save(edit state, id, deal, tx.now)
     Created(view(id, deal)).respond()
   })
 }
@@ -80,7 +81,13 @@ fn close(caller: Staff<Text>, request: Request, id: Str) -> Response {
     }
 
     deal.closed_at = tx.now
-    state.deals.put(id, deal)
+    save(edit state, id, deal, tx.now)
     http.json_of(200, view(id, deal))
   })
+}
+
+fn save(edit state: State, id: Str, deal: Deal, now: Moment) {
+  state.deals.put(id, deal)
+  family = companies.family_of(state.companies, deal.company)
+  handover.update_meetings(edit state, family.members, now)
 }

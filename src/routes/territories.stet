@@ -2,6 +2,7 @@
 import error
 import server/http { Request, Response, SignedIn, Staff }
 import server/verbs { Verbs }
+import ../handover
 import ../state { State, database }
 import ../territories { Plan }
 
@@ -15,9 +16,9 @@ pub fn add_routes(edit router: http.Router<Text>) {
 fn show(_: SignedIn<Text>) -> Plan { error.found(database.state().plan()) }
 
 fn apply(caller: Staff<Text>, request: Request, plan: Plan) -> Response {
-  database.write(request, caller, (state, _) => {
+  database.write(request, caller, (state, tx) => {
     check_plan(state, plan)
-    state.plans.insert(state.plans.size() + 1, plan)
+    _ = handover.change_plan(edit state, plan, tx.now)
     http.json_of(200, plan)
   })
 }

@@ -1,0 +1,124 @@
+// What happens to upcoming meetings when their accounts change hands. A meeting's time isn't part
+// of its Assignment, which is all that a handover changes.
+import json { Json }
+import ./calendar { Calendar }
+import ./meetings { HostRole, Meeting }
+import ./offers
+import ./ownership { Ownership }
+import ./slots { Slot }
+import ./state { State }
+import ./territories { Plan }
+import ./transfers { Transfer }
+
+pub data Assignment { ownership: Ownership, host: Text, host_role: HostRole }
+
+pub type Outcome = stay | move | needs_rescheduling
+
+pub data Effect is Json {
+  meeting: Text,
+  company: Text,
+  slot: Slot,
+  outcome: Outcome,
+  before: Assignment,
+  after: Assignment,
+}
+
+// Returns whether the rightful owner should attend in place of the present host. A deputy goes on
+// covering for as long as the owner is the same.
+fn needs_new_host(meeting: Meeting, owner: Str) -> Bool {
+  meeting.host != owner and (meeting.ownership.owner != owner or meeting.host_role.is_former)
+}
+
+// `is_owner_free` only matters if the meeting needs a new host.
+fn assign(meeting: Meeting, rightful: Ownership, is_owner_free: Bool) -> Assignment {
+  is_wanted = needs_new_host(meeting, rightful.owner)
+  if meeting.host == rightful.owner or (is_wanted and is_owner_free) {
+    return Assignment { ownership: rightful, host: rightful.owner, host_role: :owner }
+  }
+
+  host_role = if is_wanted { meeting.host_role.former() } else { meeting.host_role }
+  Assignment { ownership: rightful, host: meeting.host, host_role }
+}
+
+data Case { id: Text, meeting: Meeting, rightful: Ownership }
+
+// Returns what it takes to give these meetings their rightful owners, in the order of booking.
+fn effects(state: State, ids: [Text], now: Moment) -> List<Effect> {
+  var owners = ownership.Lookup(state), cases = List<Case>()
+  for (id, meeting) in state.meetings.get_all(ids.sorted()) {
+    cases.push(Case { id, rightful: owners.of_company(state, meeting.company), meeting })
+  }
+
+  movable =
+    movable_meetings(state, cases.filter(it => needs_new_host(it.meeting, it.rightful.owner)), now)
+  cases.map(case => effect_on(state, case, movable.has(case.id), now))
+}
+
+// Returns the ids of the meetings that their rightful owners can attend at the promised time.
+fn movable_meetings(state: State, cases: [Case], now: Moment) -> Set<Text> {
+  var calendars = Map<Text, Calendar>()
+  for owner in Set.of(cases.map(it => it.rightful.owner)) {
+    calendars[owner] = offers.calendar_of(state, owner, now)
+  }
+
+  for Case { meeting, .. } in cases {
+    edit calendar = calendars.get(meeting.host) else continue
+    for quarter in meeting.slot.quarters() { _ = calendar.booked.swap_remove(quarter) }
+  }
+
+  goes = transfers.settle(cases.map((Case { meeting, rightful, .. }) => {
+    calendar = calendars.get(rightful.owner) else panic("every owner's calendar was loaded")
+    is_possible = calendar.is_free(meeting.slot)
+    Transfer { from: meeting.host, to: rightful.owner, slot: meeting.slot, is_possible }
+  }))
+
+  var movable = Set<Text>()
+  for index, case in cases {
+    if goes[index] { _ = movable.add(case.id) }
+  }
+
+  movable
+}
+
+fn effect_on(state: State, case: Case, is_owner_free: Bool, now: Moment) -> Effect {
+  Meeting { company, slot, host, host_role, .. } = case.meeting
+  before = Assignment { ownership: case.meeting.ownership, host, host_role }
+  after = assign(case.meeting, case.rightful, is_owner_free)
+  outcome: Outcome = if assigned(case.meeting, after).status(state, now) is :needs_rescheduling {
+    :needs_rescheduling
+  } else if after.ownership.owner == before.ownership.owner and after.host == before.host {
+    :stay
+  } else {
+    :move
+  }
+
+  Effect { meeting: case.id, company, slot, outcome, before, after }
+}
+
+fn assigned(meeting: Meeting, to: Assignment) -> Meeting {
+  Meeting { ..meeting, ownership: to.ownership, host: to.host, host_role: to.host_role }
+}
+
+fn apply(edit state: State, changes: [Effect]) {
+  for change in changes {
+    if change.after == change.before { continue }
+    meeting = state.meetings.get(change.meeting) else panic("meetings are never removed")
+    state.meetings.put(change.meeting, assigned(meeting, change.after))
+  }
+}
+
+// Call this in any change that may give these companies another owner or rule.
+pub fn update_meetings(edit state: State, company_ids: [Text], now: Moment) {
+  ids = Set.of(company_ids)
+    .keys()
+    .flat_map(company => meetings.upcoming_with(state.meetings, company, now))
+  apply(edit state, effects(state, ids, now))
+}
+
+// Puts a new territory plan in force, and returns its effect on each upcoming meeting.
+pub fn change_plan(edit state: State, plan: Plan, now: Moment) -> List<Effect> {
+  state.plans.insert(state.plans.size() + 1, plan)
+  changes = effects(state, meetings.upcoming(state.meetings, now), now)
+  apply(edit state, changes)
+  changes
+}

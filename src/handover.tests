@@ -1,0 +1,80 @@
+import server/scenarios { TestClient }
+import ./samples { at }
+import ./scenes {
+  add_absence, book_at, open_deal, open_office, plan_json, prospect, put_rep, reschedule_to,
+  set_parent, time_at, with_server,
+}
+
+// Returns a meeting's owner, host, host's role and status.
+fn summary(user: TestClient, id: Str) -> Text {
+  meeting = user.get("/meetings/{id}")
+  ["ownership.owner", "host", "host_role", "status"].map(path => meeting.text_at(path)).join(" ")
+}
+
+test "a meeting that its new owner can't attend keeps its time and its host" with scenarios {
+  with_server(() => {
+    (boss, sam) = open_office()
+    id = book_at(sam, prospect("Acme", "DE"), "ann", "03-02T10:00").text_at("id")
+    _ = book_at(sam, prospect("Zeta", "FR"), "bo", "03-02T10:15")
+    expect boss.put("/territories", plan_json("bo", "bo")).status() == 200
+    expect summary(sam, id) == "bo ann former_owner needs_rescheduling"
+    expect time_at(sam.get("/meetings/{id}"), "slot.start") == at("03-02T10:00")
+
+    expect reschedule_to(sam, id, "ann", "03-02T11:00").text_at("error") == "wrong_host"
+    expect reschedule_to(sam, id, "bo", "03-02T11:00").status() == 200
+    expect summary(sam, id) == "bo bo owner booked"
+  })
+}
+
+test "swapping territories swaps simultaneous meetings, and leaves past ones alone" with scenarios {
+  with_server(() => {
+    (boss, sam) = open_office()
+    past = book_at(sam, prospect("Acme", "DE"), "ann", "03-01T10:00").text_at("id")
+    acme = book_at(sam, prospect("Acme", "DE"), "ann", "03-02T10:00").text_at("id")
+    zeta = book_at(sam, prospect("Zeta", "FR"), "bo", "03-02T10:00").text_at("id")
+    scenarios.wait(1h)
+    _ = boss.put("/territories", plan_json("bo", "ann"))
+    expect summary(sam, past) == "ann ann owner past"
+    expect summary(sam, acme) == "bo bo owner booked"
+    expect summary(sam, zeta) == "ann ann owner booked"
+  })
+}
+
+test "a deputy's cover lasts as long as the owner does" with scenarios {
+  with_server(() => {
+    (boss, sam) = open_office()
+    _ = put_rep(boss, "ann", deputy: "cy")
+    for rep in ["ann", "bo"] { _ = add_absence(sam, rep, "03-01T00:00", "04-01T00:00") }
+    covered = book_at(sam, prospect("Acme", "DE"), "cy", "03-02T10:00")
+    id = covered.text_at("id")
+
+    _ = boss.put("/territories", plan_json("ann", "ann"))
+    expect summary(sam, id) == "ann cy deputy booked"
+    _ = boss.put("/territories", plan_json("bo", "ann"))
+    expect summary(sam, id) == "bo cy former_deputy needs_rescheduling"
+    expect open_deal(boss, covered.text_at("company"), "cy").text_at("error") == "deputy_cannot_own"
+  })
+}
+
+test "meetings follow mergers, spin-offs and deals" with scenarios {
+  with_server(() => {
+    (boss, sam) = open_office()
+    first = book_at(sam, prospect("Acme", "DE"), "ann", "03-02T10:00")
+    second = book_at(sam, prospect("Zeta", "FR"), "bo", "03-02T10:00")
+    (acme, zeta) = (first.text_at("company"), second.text_at("company"))
+    ids = [first.text_at("id"), second.text_at("id")]
+
+    _ = set_parent(boss, zeta, acme)
+    expect ids.map(id => summary(sam, id))
+      == ["ann ann owner booked", "ann bo former_owner needs_rescheduling"]
+    deal = open_deal(boss, zeta, "cy").text_at("id")
+    expect ids.map(id => summary(sam, id))
+      == ["cy cy owner booked", "cy bo former_owner needs_rescheduling"]
+
+    // Zeta takes its deal with it.
+    _ = boss.patch("/companies/{zeta}", `{"parent":null}`)
+    expect ids.map(id => summary(sam, id)) == ["ann ann owner booked", "cy cy owner booked"]
+    _ = boss.post("/deals/{deal}/close", "")
+    expect ids.map(id => summary(sam, id)) == ["ann ann owner booked", "bo bo owner booked"]
+  })
+}
