@@ -1,26 +1,76 @@
 // The routes for the territory plan.
+import codec
 import error
+import json { Json }
+import sha256
 import server/http { Request, Response, SignedIn, Staff }
 import server/verbs { Verbs }
-import ../handover
+import ../handover { Effect }
 import ../state { State, database }
 import ../territories { Plan }
 
 pub fn add_routes(edit router: http.Router<Text>) {
   router.read("GET /territories", show)
 
-  // allow(mass-assignment): a manager sets the whole plan.
-  router.write("PUT /territories", apply)
+  // These go through every upcoming meeting.
+  router.with(http.Options { cpu: 10s }, group => {
+    // allow(mass-assignment): a manager sets the whole plan.
+    group.write("PUT /territories", apply)
+
+    // allow(mass-assignment): a preview saves nothing.
+    group.read("POST /territories/preview", preview)
+  })
 }
 
 fn show(_: SignedIn<Text>) -> Plan { error.found(database.state().plan()) }
 
-fn apply(caller: Staff<Text>, request: Request, plan: Plan) -> Response {
-  database.write(request, caller, (state, tx) => {
-    check_plan(state, plan)
-    _ = handover.change_plan(edit state, plan, tx.now)
-    http.json_of(200, plan)
+// `fingerprint` stands for the plan, the one that it replaces, and each meeting that doesn't stay.
+data Report is Json {
+  fingerprint: Text,
+  stay: List<Effect>,
+  move: List<Effect>,
+  needs_rescheduling: List<Effect>,
+}
+
+fn preview(_: Staff<Text>, request: Request, plan: Plan) -> Report {
+  now = Clock.now()
+  database.read(request, saved => {
+    var state = copy saved
+
+    // allow(lost-edit): a preview is the real change, made to a copy.
+    change(edit state, plan, now)
   })
+}
+
+data Confirmation { fingerprint: Text? }
+Confirmation is http.Query { null_is_none = false }  // An empty fingerprint mustn't skip the check.
+
+fn apply(caller: Staff<Text>, request: Request, confirmed: Confirmation, plan: Plan) -> Response {
+  database.write(request, caller, (state, tx) => {
+    report = change(edit state, plan, tx.now)
+    if confirmed.fingerprint is some(previewed) and previewed != report.fingerprint {
+      fail error.conflict(
+        "the effects are no longer those that were previewed",
+        code: "preview_outdated",
+      )
+    }
+
+    http.json_of(200, report)
+  })
+}
+
+fn change(edit state: State, plan: Plan, now: Moment) -> Report {
+  check_plan(state, plan)
+  effects = handover.change_plan(edit state, plan, now)
+  move = effects.filter(it => it.outcome is :move)
+  needs_rescheduling = effects.filter(it => it.outcome is :needs_rescheduling)
+  summed_up = json.encode((state.plans.size(), plan, move, needs_rescheduling))
+  Report {
+    fingerprint: codec.hex(sha256.sha256(summed_up)),
+    stay: effects.filter(it => it.outcome is :stay),
+    move,
+    needs_rescheduling,
+  }
 }
 
 fn check_plan(state: State, plan: Plan) {

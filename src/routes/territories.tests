@@ -1,5 +1,5 @@
 import server/scenarios
-import ../scenes { add_company, open_office, owner_of, plan_json, with_server }
+import ../scenes { add_company, book_at, open_office, owner_of, plan_json, prospect, with_server }
 
 test "a branch belongs to its head's territory" with scenarios {
   with_server(() => {
@@ -21,5 +21,47 @@ test "a plan needs real representatives and distinct names" with scenarios {
     expect boss.put("/territories", plan_json("bo", "bo").replace("France", "Germany")).status()
       == 400
     expect sam.get("/territories").body == plan_json("ann", "bo")
+  })
+}
+
+test "a preview changes nothing, and shows what applying it does" with scenarios {
+  with_server(() => {
+    (boss, sam) = open_office()
+    moving = book_at(sam, prospect("Acme", "DE"), "ann", "03-02T09:00").text_at("id")
+    clashing = book_at(sam, prospect("Acme", "DE"), "ann", "03-02T10:00").text_at("id")
+    staying = book_at(sam, prospect("Zeta", "FR"), "bo", "03-02T10:00").text_at("id")
+    before = sam.get("/meetings").body
+
+    shown = boss.post("/territories/preview", plan_json("bo", "bo"))
+    for (list, id) in [("move", moving), ("needs_rescheduling", clashing), ("stay", staying)] {
+      expect shown.int_at("{list}.size") == 1 and shown.text_at("{list}.0.meeting") == id
+    }
+
+    expect sam.get("/meetings").body == before
+    expect sam.get("/territories").body == plan_json("ann", "bo")
+
+    path = "/territories?fingerprint={shown.text_at("fingerprint")}"
+    expect boss.put(path, plan_json("bo", "bo")).body == shown.body
+    expect sam.get("/meetings/{moving}").text_at("host") == "bo"
+  })
+}
+
+test "a change is refused if it would do something other than what was previewed" with scenarios {
+  with_server(() => {
+    (boss, sam) = open_office()
+    plan = plan_json("bo", "bo")
+    path =
+      "/territories?fingerprint={boss.post("/territories/preview", plan).text_at("fingerprint")}"
+    expect boss.put(path, plan_json("cy", "bo")).text_at("error") == "preview_outdated"
+    expect boss.put("/territories?fingerprint=", plan).text_at("error") == "preview_outdated"
+
+    id = book_at(sam, prospect("Acme", "DE"), "ann", "03-02T09:00").text_at("id")
+    expect boss.put(path, plan).text_at("error") == "preview_outdated"
+    expect sam.post("/meetings/{id}/cancel", "").text_at("host") == "ann"
+
+    // A new meeting that the change doesn't affect is no obstacle.
+    _ = book_at(sam, prospect("Zeta", "JP"), "cy", "03-02T09:00")
+    expect boss.put(path, plan).status() == 200
+    expect boss.put(path, plan).text_at("error") == "preview_outdated"
   })
 }
