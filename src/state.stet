@@ -4,7 +4,8 @@ import server/store
 import ./calendar { Absence }
 import ./companies { Companies }
 import ./deals { Deals }
-import ./meetings { Meetings }
+import ./meetings { Meetings, Rescheduling }
+import ./ownership
 import ./reps { Rep }
 import ./roles { Role }
 import ./territories { Plan }
@@ -33,13 +34,84 @@ pub State is saved_state.Stored {
     // A new table won't compile until it's listed here.
     State { reps: _, absences: _, companies: _, plans: _, deals: _, meetings: _ } = after
 
-    is_setup_unchanged = after.reps.all_changes(before.reps, (_, _, _) => false)
-      and after.plans.all_changes(before.plans, (_, _, _) => false)
+    are_owners_unchanged = after.plans.all_changes(before.plans, (_, _, _) => false)
       and after.deals.all_changes(before.deals, (_, _, _) => false)
       and after.companies.all_old_rows(before.companies, _ => false)
+    are_reps_unchanged = after.reps.all_changes(before.reps, (_, _, _) => false)
+    is_allowed = tx.role >= Role.manager.rank or (are_owners_unchanged and are_reps_unchanged)
+    tx.guard_rule("only managers change what decides ownership", is_allowed)
+
+    are_times_unchanged = after.meetings.all_changes(before.meetings, (_, was, now) => {
+      was?.slot == now?.slot and was?.canceled_by == now?.canceled_by
+    })
+
     tx.guard_rule(
-      "only managers change what decides ownership",
-      tx.role >= Role.manager.rank or is_setup_unchanged,
+      "a change of ownership books, moves and cancels nothing",
+      are_owners_unchanged or are_times_unchanged,
+    )
+
+    are_new_times_recorded = after.meetings.all_changes(before.meetings, (_, was, now) => {
+      promised = was?.slot else return true
+      meeting = now else return false
+      record = Rescheduling { previous: promised, user: tx.user_id, at: tx.now }
+      meeting.slot == promised or meeting.reschedulings.last() == record
+    })
+
+    tx.guard_rule("a promised time changes only by a recorded rescheduling", are_new_times_recorded)
+
+    is_history_kept = after.meetings.all_old_rows(before.meetings, it => it.is_upcoming(tx.now))
+    tx.guard_rule("a past or canceled meeting never changes", is_history_kept)
+
+    tx.guard_rule(
+      "every upcoming meeting has its rightful owner and rule",
+      are_rightfully_owned(after, meetings_at_stake(before, after, tx.now), tx.now),
     )
   }
+}
+
+fn are_rightfully_owned(state: State, ids: [Text], now: Moment) -> Bool {
+  var owners = ownership.Lookup(state)
+  for id in ids {
+    meeting = state.meetings.get(id) else return false
+    if meeting.is_upcoming(now) and meeting.ownership != owners.of_company(state, meeting.company) {
+      return false
+    }
+  }
+
+  true
+}
+
+// Returns the meetings that a change edits, or whose rightful owner it could affect.
+fn meetings_at_stake(before: State, after: State, now: Moment) -> List<Text> {
+  var ids = Set.of(changed_keys(before.meetings, after.meetings))
+  if not after.plans.all_changes(before.plans, (_, _, _) => false) {
+    ids.extend(meetings.upcoming(after.meetings, now))
+  }
+
+  edited = changed_keys(before.companies, after.companies).filter(id => before.companies.has(id))
+  deal_ids = changed_keys(before.deals, after.deals)
+  for company in relatives(before, edited, deal_ids).union(relatives(after, edited, deal_ids)) {
+    ids.extend(meetings.upcoming_with(after.meetings, company, now))
+  }
+
+  ids.keys()
+}
+
+// Returns every member of the families that these companies and deals are in.
+fn relatives(state: State, company_ids: [Text], deal_ids: [Text]) -> Set<Text> {
+  named = state.deals.get_all(deal_ids).map(((_, deal)) => deal.company) + company_ids
+  Set.of(named.flat_map(id => companies.family_of(state.companies, id).members))
+}
+
+fn changed_keys<V: Copy + Owned + Equal, By: store.Indexes<Text, V>>(
+  before: store.Table<Text, V, store.InMemory, By>,
+  after: store.Table<Text, V, store.InMemory, By>,
+) -> List<Text> {
+  var keys = List<Text>()
+  _ = after.all_changes(before, (key, _, _) => {
+    keys.push(key)
+    true
+  })
+
+  keys
 }

@@ -1,19 +1,119 @@
 // These tests break each rule in `State.rules` on purpose. The routes never do, so nothing else
 // would notice if a rule were weakened or removed.
+import ./companies { Company }
+import ./deals { Deal }
+import ./meetings { Meeting }
+import ./ownership { Ownership }
+import ./samples { at, slot_at }
 
 const some_rep = Rep { name: "Di", time_zone: "UTC", hours: [] }
 
+fn plan_for(rep: Str) -> Plan { Plan { territories: [], fallback: rep } }
+
+fn deal_with(company: Str) -> Deal {
+  Deal { company, title: "Renewal", rep: "bo", opened_at: Moment.epoch() }
+}
+
+// Ann has a meeting with Acme, which has a branch in Lyon. Bo has a deal with Zeta.
+fn office() -> State {
+  var state = State {}
+  state.plans.put(1, plan_for("ann"))
+  for name in ["acme", "zeta"] {
+    state.companies.put(name, Company { name, location: "DE", employees: 9 })
+  }
+
+  state.companies.put("lyon", Company {
+    name: "Lyon",
+    location: "FR",
+    employees: 9,
+    parent: "acme",
+  })
+
+  state.deals.put("d1", deal_with("zeta"))
+  state.meetings.put("m", Meeting {
+    company: "acme",
+    contact: "Kim",
+    slot: slot_at("03-02T10:00"),
+    ownership: Ownership { owner: "ann", rule: :fallback },
+    host: "ann",
+    host_role: :owner,
+    booked_by: "user",
+  })
+
+  state
+}
+
 // Returns the first rule that the edit breaks, or "" if it's allowed.
-fn broken_rule(role: Role, make_edit: fn(edit State)) -> Text {
-  before = State {}
-  var after = copy before, tx = saved_state.fake_tx("user", Moment.epoch(), role.rank)
+fn broken_rule(role: Role = :manager, now: Str = "03-01T09:00", make_edit: fn(edit State)) -> Text {
+  before = office()
+  var after = copy before, tx = saved_state.fake_tx("user", at(now), role.rank)
   make_edit(edit after)
   saved_state.run_rules(before, after, edit tx)
   tx.broken_rule.map(rule => "{rule.text()}") else ""
+}
+
+fn edit_meeting(edit state: State, make_edit: fn(edit Meeting)) {
+  expect state.meetings.update("m", make_edit)
+}
+
+fn postpone(edit state: State, is_recorded: Bool) {
+  edit_meeting(edit state, meeting => {
+    record = Rescheduling { previous: meeting.slot, user: "user", at: at("03-01T09:00") }
+    if is_recorded { meeting.reschedulings.push(record) }
+    meeting.slot = slot_at("03-03T10:00")
+  })
 }
 
 test "only managers change what decides ownership" {
   rule = "only managers change what decides ownership"
   expect broken_rule(:manager, state => state.reps.put("di", some_rep)) == ""
   expect broken_rule(:assistant, state => state.reps.put("di", some_rep)) == rule
+  expect broken_rule(:assistant, state => state.plans.put(2, plan_for("ann"))) == rule
+  expect broken_rule(:assistant, state => state.deals.remove("d1")) == rule
+  expect broken_rule(:assistant, state => {
+    _ = state.companies.update("zeta", it => { it.employees = 1 })
+  }) == rule
+}
+
+test "a change of ownership books, moves and cancels nothing" {
+  is_canceled = each(true, false)
+  broken = broken_rule(state => {
+    state.plans.put(2, plan_for("ann"))
+    if is_canceled {
+      edit_meeting(edit state, it => { it.canceled_by = "user" })
+    } else {
+      postpone(edit state, is_recorded: true)
+    }
+  })
+
+  expect broken == "a change of ownership books, moves and cancels nothing"
+}
+
+test "a promised time changes only by a recorded rescheduling" {
+  rule = "a promised time changes only by a recorded rescheduling"
+  expect broken_rule(state => postpone(edit state, is_recorded: true)) == ""
+  expect broken_rule(state => postpone(edit state, is_recorded: false)) == rule
+  expect broken_rule(state => state.meetings.remove("m")) == rule
+}
+
+test "a past or canceled meeting never changes" {
+  broken =
+    broken_rule(now: "03-02T10:00", state => edit_meeting(edit state, it => { it.contact = "Lee" }))
+  expect broken == "a past or canceled meeting never changes"
+}
+
+test "every upcoming meeting has its rightful owner and rule" {
+  rule = "every upcoming meeting has its rightful owner and rule"
+  expect broken_rule(state => state.plans.put(2, plan_for("bo"))) == rule
+  expect broken_rule(state => state.deals.put("d2", deal_with("lyon"))) == rule
+  expect broken_rule(state => {
+    _ = state.companies.update("zeta", it => { it.parent = "lyon" })
+  }) == rule
+
+  stolen = Ownership { owner: "bo", rule: :fallback }
+  broken = broken_rule(state => edit_meeting(edit state, it => {
+    it = Meeting { ..it, ownership: stolen, host: "bo" }
+  }))
+
+  expect broken == rule
 }
