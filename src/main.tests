@@ -1,0 +1,131 @@
+// Tests of the whole server: who may use each route, races, failures and generated requests.
+import tasks
+import server/access_test { Customer }
+import server/request_search
+import server/scenarios { Reply, TestClient }
+import ./samples { at }
+import ./scenes {
+  add_absence, add_company, add_user, ask, book_at, log_in, open_deal, open_office, plan_json,
+  prospect, put_rep, reschedule_to, set_parent, time_at, with_server,
+}
+
+// Everyone works for one sales team and shares its data, so a "customer" here is just a few users,
+// who send each route a request that works.
+fn set_up_users(name: Str) -> Customer {
+  boss = log_in("boss")
+  _ = add_user(boss, name, "manager")
+  _ = add_user(boss, "{name}-assistant", "assistant")
+  leaver_id = add_user(boss, "{name}-leaver", "manager").text_at("id")
+  (manager, assistant) = (log_in(name), log_in("{name}-assistant"))
+
+  _ = put_rep(manager, "cy")
+  _ = put_rep(manager, name, deputy: "cy")
+  _ = manager.put("/territories", plan_json(name, "cy"))
+  _ = add_absence(assistant, name, "03-03T00:00", "03-20T00:00")
+  head = add_company(manager, "{name} Holding", "DE")
+  branch = add_company(manager, "{name} France", "FR")
+  _ = set_parent(manager, branch, head)
+  _ = manager.post("/deals/{open_deal(manager, head).text_at("id")}/close", "")
+  _ = open_deal(manager, branch, name)
+
+  lyon = prospect("{name} Lyon", "FR", branch)
+  _ = ask(assistant, lyon)
+  kept = book_at(assistant, lyon, name, "03-02T09:00").text_at("id")
+  dropped = book_at(assistant, lyon, name, "03-02T10:00").text_at("id")
+  _ = assistant.post("/meetings/{dropped}/cancel", "")
+  _ = reschedule_to(assistant, kept, name, "03-02T11:00")
+  _ = manager.post("/territories/preview", plan_json("cy", name))
+
+  for_managers = "POST PUT PATCH DELETE /* except /login /logout /password /offers /meetings/* /reps/:rep/absences/*"
+  Customer {
+    people: [manager, assistant],
+    refused: [(assistant, for_managers), (assistant, "GET /users")],
+    leavers: [(log_in("{name}-leaver"), boss.new_request("DELETE", "/users/{leaver_id}", ""))],
+  }
+}
+
+test "strangers see nothing, and assistants can't use the managers' routes" with scenarios {
+  set_time_limit(5m)
+  access_test.run(with_server, set_up_users, [:shared("/*")])
+}
+
+test "no sequence of requests breaks a rule" (seed: request_search.Seed) with scenarios {
+  set_time_limit(5m)
+  request_search.run(with_server, seed, set_up_users)
+}
+
+test "of several bookings of one time at once, only one succeeds" with scenarios {
+  with_server(() => {
+    (_, sam) = open_office()
+    statuses = simulate(
+      only: [],
+      () => tasks.map_index(
+        3,
+        i => book_at(sam, prospect("Firm {i}", "DE"), "ann", "03-02T10:00").status(),
+      ),
+    )
+    expect statuses.sorted() == [201, 409, 409]
+  })
+}
+
+test "two salespeople can't both win a new customer by entering different branches" with scenarios {
+  with_server(() => {
+    (boss, sam) = open_office()
+    statuses = simulate(only: [], () => tasks.map_index(2, i => {
+      reply = if i == 0 {
+        book_at(sam, prospect("Acme", "DE"), "ann", "03-02T10:00")
+      } else {
+        book_at(boss, prospect("ACME", "FR"), "bo", "03-03T10:00")
+      }
+
+      reply.status()
+    }))
+
+    expect statuses.sorted() == [201, 409]
+  })
+}
+
+test "a booking that races a territory change is refused or handed over" with scenarios {
+  with_server(() => {
+    (boss, sam) = open_office()
+    replies = simulate(only: [], () => tasks.map_index(2, i => {
+      if i == 0 {
+        book_at(sam, prospect("Acme", "DE"), "ann", "03-02T10:00")
+      } else {
+        boss.put("/territories", plan_json("bo", "bo"))
+      }
+    }))
+
+    expect replies[1].status() == 200
+    if replies[0].status() == 201 {
+      expect sam.get("/meetings").text_at("items.0.host") == "bo"
+    } else {
+      expect replies[0].text_at("error") == "wrong_host"
+    }
+  })
+}
+
+fn book_once(user: TestClient) -> Reply {
+  book_at(user.with_header("idempotency-key", "k"), prospect("Zeta", "FR"), "bo", "03-03T10:00")
+}
+
+test "whatever fails, a territory change is all or nothing, and a retry books only once"
+    with scenarios {
+  set_time_limit(5m)
+  with_server(() => {
+    (boss, sam) = open_office()
+    id = book_at(sam, prospect("Acme", "DE"), "ann", "03-02T10:00").text_at("id")
+    (changed, booked) =
+      simulate(() => (boss.put("/territories", plan_json("bo", "bo")), book_once(sam)))
+
+    (owner, meeting) =
+      (sam.get("/territories").text_at("territories.0.rep"), sam.get("/meetings/{id}"))
+    if changed.end is :status(200) { expect owner == "bo" }
+    expect meeting.text_at("ownership.owner") == owner
+    expect time_at(meeting, "slot.start") == at("03-02T10:00")
+
+    retried = book_once(sam)
+    if booked.end is :status(201) { expect retried.text_at("id") == booked.text_at("id") }
+    expect retried.status() == 201 and sam.get("/meetings").int_at("items.size") == 2
+  })
+}
