@@ -41,7 +41,8 @@ pub fn new_meeting(
   }
 }
 
-const max_reschedulings = 100
+// This keeps a change that rewrites every upcoming meeting within the store's 64 MiB.
+const max_reschedulings = 50
 
 // `others` has to be without this meeting, so that its new time may overlap its old one.
 pub fn reschedule(others: State, edit meeting: Meeting, choice: Choice, user: Str, now: Moment) {

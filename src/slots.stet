@@ -15,9 +15,9 @@ pub type Start = Moment
   where it.micros() % micros_per_quarter == 0, "must be on a quarter of an hour"
 
 pub type Minutes = Int
-  where 15 <= it <= max_minutes and it % 15 == 0, "must be a multiple of 15, up to a day"
+  where 15 <= it <= max_minutes and it % 15 == 0, "must be a multiple of 15, up to 480"
 
-pub const max_minutes = 24 * 60
+pub const max_minutes = 8 * 60
 pub const usual_minutes: Minutes = 30
 
 pub data Slot is Json { start: Start, minutes: Minutes }

@@ -9,12 +9,13 @@ import ../handover
 import ../names
 import ../ownership { Ownership }
 import ../state { State, database }
+import ./limits
 import ./paging { Listing, PageSize, listing }
 
 pub fn add_routes(edit router: http.Router<Text>) {
   router.read("GET /companies", list)
   router.read("GET /companies/:id", show)
-  router.write("PATCH /companies/:id", change)
+  router.with(limits.for_handover, group => group.write("PATCH /companies/:id", change))
 
   // allow(mass-assignment): a manager sets every field of a company.
   router.write("POST /companies", add)

@@ -10,12 +10,15 @@ import ../handover
 import ../names { Name }
 import ../ownership
 import ../state { State, database }
+import ./limits
 import ./paging { Listing, Paging, listing }
 
 pub fn add_routes(edit router: http.Router<Text>) {
   router.read("GET /deals", list)
-  router.write("POST /deals", open)
-  router.write("POST /deals/:id/close", close)
+  router.with(limits.for_handover, group => {
+    group.write("POST /deals", open)
+    group.write("POST /deals/:id/close", close)
+  })
 }
 
 data DealView is Json { id: Text, deal: Flat<Deal> }

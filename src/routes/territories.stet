@@ -8,12 +8,11 @@ import server/verbs { Verbs }
 import ../handover { Effect }
 import ../state { State, database }
 import ../territories { Plan }
+import ./limits
 
 pub fn add_routes(edit router: http.Router<Text>) {
   router.read("GET /territories", show)
-
-  // These go through every upcoming meeting.
-  router.with(http.Options { cpu: 10s }, group => {
+  router.with(limits.for_handover, group => {
     // allow(mass-assignment): a manager sets the whole plan.
     group.write("PUT /territories", apply)
 
