@@ -75,7 +75,7 @@ fn check_choice(state: State, owner: Str, choice: Choice) -> HostRole {
     )
   }
 
-  if not offers.calendar_of(state, host, start).is_free(choice.slot()) {
+  if not offers.calendar_of(state, host, start, choice.slot().end()).is_free(choice.slot()) {
     fail error.conflict("the host isn't free at that time", code: "not_free")
   }
 

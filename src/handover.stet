@@ -56,9 +56,10 @@ fn effects(state: State, ids: [Text], now: Moment) -> List<Effect> {
 
 // Returns the ids of the meetings that their rightful owners can attend at the promised time.
 fn movable_meetings(state: State, cases: [Case], now: Moment) -> Set<Text> {
+  until = cases.map(it => it.meeting.slot.end()).max() else return Set()
   var calendars = Map<Text, Calendar>()
   for owner in Set.of(cases.map(it => it.rightful.owner)) {
-    calendars[owner] = offers.calendar_of(state, owner, now)
+    calendars[owner] = offers.calendar_of(state, owner, now, until)
   }
 
   for Case { meeting, .. } in cases {

@@ -80,11 +80,11 @@ pub fn upcoming_with(meetings: Meetings, company: Str, now: Moment) -> List<Text
   meetings.all_by(it => it.company_and_start).under(company).after((company, now)).keys()
 }
 
-// Returns the quarters taken by a host's meetings, including any that's under way at `from`.
-pub fn booked_quarters(meetings: Meetings, host: Str, from: Moment) -> Set<Quarter> {
+// Returns the quarters taken by each of a host's meetings that could overlap this period.
+pub fn booked_quarters(meetings: Meetings, host: Str, from: Moment, until: Moment) -> Set<Quarter> {
   var booked = Set<Quarter>()
   earliest = from - 1m * slots.max_minutes
-  for row in meetings.all_by(it => it.host_and_start).under(host).from((host, earliest)) {
+  for row in meetings.all_by(it => it.host_and_start).from((host, earliest)).before((host, until)) {
     booked.extend(row.value().slot.quarters())
   }
 

@@ -61,19 +61,20 @@ pub fn is_cover_offered(state: State, owner: Str, host: Str, wish: Wish, start: 
 }
 
 fn free_times(state: State, rep: Str, wish: Wish, limit: Int) -> List<Moment> {
-  calendar_of(state, rep, wish.from)
+  until = wish.from + calendar.search_window + 1m * wish.minutes
+  calendar_of(state, rep, wish.from, until)
     .free_slots(wish.from, wish.minutes, limit)
     .map(slot => slot.start)
 }
 
-// Returns a calendar that's right for times at `from` or later.
-pub fn calendar_of(state: State, id: Str, from: Moment) -> Calendar {
+// Returns a calendar that's right for slots that lie between `from` and `until`.
+pub fn calendar_of(state: State, id: Str, from: Moment, until: Moment) -> Calendar {
   rep = stored_rep(state, id)
   Calendar {
     zone: tzdata.load(rep.time_zone) else panic("a ZoneName is a known zone"),
     hours: rep.hours,
     absences: state.absences.all().under(id).values().filter(absence => absence.end > from),
-    booked: meetings.booked_quarters(state.meetings, id, from),
+    booked: meetings.booked_quarters(state.meetings, id, from, until),
   }
 }
 
