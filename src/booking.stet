@@ -50,11 +50,15 @@ pub fn reschedule(others: State, edit meeting: Meeting, choice: Choice, user: St
     fail error.conflict("cancel this meeting and book another", code: "too_many_reschedulings")
   }
 
+  // The saved owner can be out of date if a fast clock made the meeting look past during a
+  // handover.
+  decided = ownership.required(others, meeting.company)
   meeting = Meeting {
     ..meeting,
+    ownership: decided,
     slot: choice.slot(),
     host: choice.host,
-    host_role: check_choice(others, meeting.ownership.owner, choice),
+    host_role: check_choice(others, decided.owner, choice),
     reschedulings: meeting.reschedulings + [Rescheduling { previous: meeting.slot, user, at: now }],
   }
 }

@@ -8,6 +8,7 @@ import ../booking { Choice }
 import ../meetings { Meeting, Status }
 import ../names { Name }
 import ../offers { Offer, Wish }
+import ../ownership
 import ../prospects { Prospect }
 import ../slots { Minutes, Start }
 import ../state { State, database }
@@ -101,7 +102,7 @@ fn offer_new_time(_: SignedIn<Text>, request: Request, id: Str, inquiry: NewTime
     // allow(lost-edit): this is a dry run, in which the meeting has given up its old time.
     others.meetings.remove(id)
     wish = Wish(inquiry.from, meeting.slot.minutes, now)
-    offers.offer(others, meeting.ownership.owner, wish, inquiry.limit)
+    offers.offer(others, ownership.required(state, meeting.company).owner, wish, inquiry.limit)
   })
 }
 

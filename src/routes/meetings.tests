@@ -82,3 +82,30 @@ test "canceling frees the time, and a canceled or past meeting can't change" wit
     }
   })
 }
+
+test "a list goes on from its cursor, even as time passes" with scenarios {
+  with_server(() => {
+    (_, sam) = open_office()
+    ids = ["03-02T10:00", "03-02T11:00"].map(
+      start => book_at(sam, prospect("Acme", "DE"), "ann", start).text_at("id")
+    )
+    first = sam.get("/meetings?limit=1")
+    scenarios.wait(1h)
+    second = sam.get("/meetings?limit=1&cursor={first.text_at("next")}")
+    expect [first.text_at("items.0.id"), second.text_at("items.0.id")] == ids
+  })
+}
+
+test "a meeting that missed a handover while the clock was fast is rescheduled with today's owner"
+    with scenarios {
+  with_server(() => {
+    (boss, sam) = open_office()
+    id = book_at(sam, prospect("Acme", "DE"), "ann", "03-01T12:00").text_at("id")
+    scenarios.move_clock(4h)
+    expect boss.put("/territories", scenes.plan_json("bo", "bo")).int_at("move.size") == 0
+    scenarios.move_clock(-4h)
+    expect reschedule_to(sam, id, "ann", "03-02T10:00").text_at("error") == "wrong_host"
+    expect sam.get("/meetings/{id}/offer").text_at("host") == "bo"
+    expect reschedule_to(sam, id, "bo", "03-02T10:00").text_at("ownership.owner") == "bo"
+  })
+}
