@@ -1,6 +1,6 @@
-// Fills the built server with as many upcoming meetings as it allows, each of the greatest length
-// and with its own branch of one family. Then it hands them all over, and checks that they outlast
-// a kill.
+// Fills the built server with as many upcoming meetings as it allows, all of the greatest length
+// and with branches of one family. Then it hands them all over, and checks that they outlast a
+// kill.
 import exec
 import json { Json }
 import settings
@@ -46,10 +46,10 @@ fn preview(api: web.Client, rep: Str) -> Report {
   api.request("/territories/preview", sending("POST", plan_for(rep))).parse_json<Report>()
 }
 
-fn book_all(api: web.Client, head: Str, starts: [Moment]) {
+fn book_all(api: web.Client, head: Str, branch_count: Int, starts: [Moment]) {
   _ = tasks.map_index(starts.size, max_tasks: 16, index => {
     branch = json.object()
-      .put("company", "Acme {index}")
+      .put("company", "Acme {index % branch_count}")
       .put("location", "FR")
       .put("employees", 9)
       .put("parent", head)
@@ -69,7 +69,9 @@ fn check_hosted(effects: [Effect], host: Str, starts: [Moment]) {
   if effects.any(it => it.after.host != host) { panic("a meeting has the wrong host") }
 }
 
-fn main() {
+fn main() { run(branch_count: 100) }
+
+pub fn run(branch_count: Int) {
   url = settings.url("URL") else panic("URL isn't set")
   var api = web.Client { site: web.site(url) }, server = start()
   session = api.post_json<Session>("/login", `{"name":"boss","password":"a long password"}`)
@@ -82,7 +84,7 @@ fn main() {
   head = api.post_json<Saved>("/companies", `{"name":"Acme","location":"DE","employees":9}`).id
   first = time.date(Clock.now() + 48h).start_of_day()
   starts = List.filled_by(meeting_count, index => first + 8h * index)
-  book_all(api, head, starts)
+  book_all(api, head, branch_count, starts)
 
   shown = preview(api, "bo")
   check_hosted(shown.move, "bo", starts)
