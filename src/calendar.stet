@@ -53,6 +53,14 @@ const searched_quarters = search_window.ms() / ms_per_quarter
 
 // Returns the first `limit` free slots that start at `from` or later.
 pub fn Calendar.free_slots(self, from: Moment, minutes: Minutes, limit: Int) -> List<Slot> {
+  claim every slot in result { from <= slot.start and slot.minutes == minutes }
+
+  // No moment of an offered meeting falls in an absence, and none of its quarters is booked.
+  claim every slot in result {
+    @absences.all(away => away.end <= slot.start or slot.start + 1m * minutes <= away.start)
+      and slot.quarters().all(quarter => not @booked.has(quarter))
+  }
+
   var found = List<Slot>()
   first = slots.quarter_at(from - 1us) + 1
   for quarter in first..first + searched_quarters {

@@ -31,6 +31,17 @@ fn needs_new_host(meeting: Meeting, owner: Str) -> Bool {
 
 // `is_owner_free` only matters if the meeting needs a new host.
 fn assign(meeting: Meeting, rightful: Ownership, is_owner_free: Bool) -> Assignment {
+  claim result.ownership == rightful
+  claim (result.host == rightful.owner) == (result.host_role is :owner)
+
+  // Nobody is given a meeting unless they own the account and are free.
+  claim result.host == meeting.host or (result.host == rightful.owner and is_owner_free)
+
+  // A new owner attends if they can, and otherwise the meeting is marked.
+  claim if rightful.owner != meeting.ownership.owner {
+    result.host == rightful.owner or (not is_owner_free and result.host_role.is_former)
+  }
+
   is_wanted = needs_new_host(meeting, rightful.owner)
   if meeting.host == rightful.owner or (is_wanted and is_owner_free) {
     return Assignment { ownership: rightful, host: rightful.owner, host_role: :owner }

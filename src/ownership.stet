@@ -24,7 +24,33 @@ pub data Ownership is Json { owner: Text, rule: Rule }
 // covering a meeting can't win anyone the account.
 pub data Account { head_id: Text, head: Company, open_deals: List<OpenDeal> }
 
+spec fn is_first_to_cover(plan: Plan, company: Company, name: Str, rep: Str) -> Bool {
+  plan.territories.find_where(it => it.covers(company)) is some(index)
+    and plan.territories[index].name == name
+    and plan.territories[index].rep == rep
+}
+
 pub fn decide(plan: Plan, account: Account, is_head: Bool) -> Ownership {
+  // The rule that's named is the first that applies, and the owner is the person whom it chooses.
+  claim (result.rule is :open_deal(_)) == not account.open_deals.is_empty()
+  claim match result.rule {
+    :open_deal(named) => account.open_deals.any(
+      it => it.id == named.deal and it.company == named.company and it.rep == result.owner
+    ) and account.open_deals.all(it => named.deal <= it.id)
+    :territory(named) =>
+      is_head and is_first_to_cover(plan, account.head, named.territory, result.owner)
+    :parent_territory(named) => not is_head
+      and named.head == account.head_id
+      and is_first_to_cover(plan, account.head, named.territory, result.owner)
+    :fallback =>
+      result.owner == plan.fallback and not plan.territories.any(it => it.covers(account.head))
+  }
+
+  // Whatever the plan says, nobody loses a customer with whom only they have open deals.
+  claim every deal in account.open_deals {
+    if account.open_deals.all(it => it.rep == deal.rep) { result.owner == deal.rep }
+  }
+
   if account.open_deals.min_by(it => it.id[..]) is some(oldest) {
     deal = DealRule { deal: oldest.id, company: oldest.company }
     return Ownership { owner: oldest.rep, rule: :open_deal(deal) }

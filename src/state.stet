@@ -45,10 +45,11 @@ pub State is saved_state.Stored {
       was?.slot == now?.slot and was?.canceled_by == now?.canceled_by
     })
 
-    tx.guard_rule(
+    kept_apart = tx.keeps_rule(
       "a change of ownership books, moves and cancels nothing",
       are_owners_unchanged or are_times_unchanged,
     )
+    proved require kept_apart
 
     are_new_times_recorded = after.meetings.all_changes(before.meetings, (_, was, now) => {
       promised = was?.slot else return true
@@ -57,7 +58,11 @@ pub State is saved_state.Stored {
       meeting.slot == promised or meeting.reschedulings.last() == record
     })
 
-    tx.guard_rule("a promised time changes only by a recorded rescheduling", are_new_times_recorded)
+    kept_promises = tx.keeps_rule(
+      "a promised time changes only by a recorded rescheduling",
+      are_new_times_recorded,
+    )
+    proved require kept_promises
 
     is_history_kept = after.meetings.all_old_rows(before.meetings, it => it.is_upcoming(tx.now))
     tx.guard_rule("a past or canceled meeting never changes", is_history_kept)
