@@ -14,6 +14,9 @@ SPEC.md is a brief, so these were decided without the owner.
 - **Who attends when a new owner can't make the promised time?** The meeting keeps its time and the
   person who was to attend, and is marked as needing rescheduling until someone agrees a new time
   with the customer.
+- **How is a new branch recognized?** By the `parent` that the assistant gives. Similar names are
+  suggested, but never linked by themselves. A branch that's booked without a parent is its own
+  customer until a manager links it, which hands its meetings over.
 
 ## Rules that must always hold
 1. Every meeting has exactly one owner, and names the rule that chose that person.
@@ -24,3 +27,30 @@ SPEC.md is a brief, so these were decided without the owner.
 5. Nobody is booked for two meetings at once, or offered while away or outside their hours.
 6. A preview changes nothing, and shows just what applying the change would do.
 7. Only managers change what decides an account's owner.
+
+## Other rules
+- One server is for one sales team, and every user sees all of its data. Representatives aren't users.
+- A manager sets a new user's first password, and can only remove users of a lower role. Someone who
+  forgets their password is removed and added again.
+- Company names and aliases are compared without case or punctuation, and each belongs to one company.
+- For a company that's on record, the saved location and size count, and not those entered.
+- A location's code is checked for its form only. A country covers its regions.
+- Nothing is offered or booked before there's a territory plan.
+- Meetings start on a quarter-hour, and last a multiple of 15 minutes, up to 8 hours. Rescheduling
+  keeps the length.
+- The wait counts from the offer's `from`, in days of 24 hours. An offer looks 366 days ahead of
+  `from`, which has to be within ten years.
+- A deputy is only offered for times before the owner's next free one, and their own deputy never is.
+  The owner's free times can always be booked.
+- A shift that doesn't end after its start runs into the next day.
+- New hours or a new deputy leave existing meetings as they are.
+- Opening or closing a deal, and editing a company, hand meetings over as a territory change does. If
+  two meetings want a new owner's same time, the one that was booked first is preferred.
+- A meeting that waits for its new owner is tried again at each later handover of its family. It can
+  also be rescheduled to its own time, once the owner is free then.
+- While a family has an open deal, a new one has to be for its owner. A closed deal holds nothing.
+- A meeting is past from the moment that it starts.
+- Representatives, companies, deals and meetings are never deleted. When a representative leaves,
+  close their deals, and take them out of the plan and out of anyone's `deputy`.
+- The quotas are 10,000 upcoming meetings, 100,000 companies, 5,000 representatives, 1,000 absences
+  for each, 50 reschedulings of a meeting, and 64 KiB for a request.
