@@ -9,8 +9,10 @@ SPEC.md is a brief, so these were decided without the owner.
 - **How long a wait is too long?** More than 7 days, unless a manager sets another number for that
   representative.
 - **May a deputy ever own an account that they covered?** Not by covering, and not by a deal that's
-  opened afterward. A manager can still give them the territory, or merge the customer into a
-  family that's theirs.
+  opened after the covered meeting was first booked. So opening a deal, closing an older one, or
+  changing a company's parent is refused if such a deal would then win them the covered company. The
+  manager has to close the deputy's deal first. A manager can still give them the territory, or merge
+  the customer with a family that's theirs by territory or by a deal that's older than the meeting.
 - **Who attends when a new owner can't make the promised time?** The meeting keeps its time and the
   person who was to attend, and is marked as needing rescheduling until someone agrees a new time
   with the customer.

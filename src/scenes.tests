@@ -88,6 +88,8 @@ pub fn open_deal(manager: TestClient, company: Str, rep: Text? = none) -> Reply 
   )
 }
 
+pub fn close_deal(manager: TestClient, id: Str) -> Reply { manager.post("/deals/{id}/close", "") }
+
 pub fn prospect(company: Str, location: Str, parent: Text? = none) -> Prospect {
   Prospect { company, location, employees: 100, parent }
 }

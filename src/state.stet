@@ -4,6 +4,7 @@ import server/store
 import ./calendar { Absence }
 import ./companies { Companies }
 import ./deals { Deals }
+import ./deputies
 import ./meetings { Meetings, Rescheduling }
 import ./ownership
 import ./reps { Rep }
@@ -67,9 +68,15 @@ pub State is saved_state.Stored {
     is_history_kept = after.meetings.all_old_rows(before.meetings, it => it.is_upcoming(tx.now))
     tx.guard_rule("a past or canceled meeting never changes", is_history_kept)
 
+    affected = companies_at_stake(before, after)
+    tx.guard_rule(
+      "a deputy never acquires an account by a deal opened after covering",
+      not deputies.is_takeover(before, after, affected),
+    )
+
     tx.guard_rule(
       "every upcoming meeting has its rightful owner and rule",
-      are_rightfully_owned(after, meetings_at_stake(before, after, tx.now), tx.now),
+      are_rightfully_owned(after, meetings_at_stake(before, after, affected, tx.now), tx.now),
     )
   }
 }
@@ -87,19 +94,24 @@ fn are_rightfully_owned(state: State, ids: [Text], now: Moment) -> Bool {
 }
 
 // Returns the meetings that a change edits, or whose rightful owner it could affect.
-fn meetings_at_stake(before: State, after: State, now: Moment) -> List<Text> {
+fn meetings_at_stake(before: State, after: State, company_ids: [Text], now: Moment) -> List<Text> {
   var ids = Set.of(changed_keys(before.meetings, after.meetings))
   if not after.plans.all_changes(before.plans, (_, _, _) => false) {
     ids.extend(meetings.upcoming(after.meetings, now))
   }
 
-  edited = changed_keys(before.companies, after.companies).filter(id => before.companies.has(id))
-  deal_ids = changed_keys(before.deals, after.deals)
-  for company in relatives(before, edited, deal_ids).union(relatives(after, edited, deal_ids)) {
+  for company in company_ids {
     ids.extend(meetings.upcoming_with(after.meetings, company, now))
   }
 
   ids.keys()
+}
+
+// Returns the companies whose owner could be affected by what a change does to companies and deals.
+fn companies_at_stake(before: State, after: State) -> List<Text> {
+  edited = changed_keys(before.companies, after.companies).filter(id => before.companies.has(id))
+  deal_ids = changed_keys(before.deals, after.deals)
+  relatives(before, edited, deal_ids).union(relatives(after, edited, deal_ids)).keys()
 }
 
 // Returns every member of the families that these companies and deals are in.

@@ -45,7 +45,15 @@ fn office() -> State {
 
 // Returns the first rule that the edit breaks, or "" if it's allowed.
 fn broken_rule(role: Role = :manager, now: Str = "03-01T09:00", make_edit: fn(edit State)) -> Text {
-  before = office()
+  broken_rule_from(office(), role, now, make_edit)
+}
+
+fn broken_rule_from(
+  before: State,
+  role: Role = :manager,
+  now: Str = "03-01T09:00",
+  make_edit: fn(edit State),
+) -> Text {
   var after = copy before, tx = saved_state.fake_tx("user", at(now), role.rank)
   make_edit(edit after)
   saved_state.run_rules(before, after, edit tx)
@@ -116,4 +124,24 @@ test "every upcoming meeting has its rightful owner and rule" {
   }))
 
   expect broken == rule
+}
+
+test "a deputy never acquires an account by a deal opened after covering" {
+  rule = "a deputy never acquires an account by a deal opened after covering"
+  var covered = office()
+  edit_meeting(edit covered, it => { it = Meeting { ..it, host: "bo", host_role: :deputy } })
+
+  // By their ids, d1 is older than the meeting and n is newer.
+  covered.deals.put("n", deal_with("zeta"))
+  now = "03-03T09:00"
+  expect broken_rule_from(covered, now: now, state => state.deals.put("o", deal_with("lyon")))
+    == rule
+
+  keeps_older_deal = each(true, false)
+  if not keeps_older_deal { covered.deals.remove("d1") }
+  broken = broken_rule_from(covered, now: now, state => {
+    _ = state.companies.update("zeta", it => { it.parent = "lyon" })
+  })
+
+  expect broken == if keeps_older_deal { "" } else { rule }
 }

@@ -5,6 +5,7 @@ import json { Json }
 import server/http { Created, Reply, Request, Response, SignedIn, Staff }
 import server/verbs { Verbs }
 import ../companies { Company }
+import ../deputies
 import ../handover
 import ../names
 import ../ownership { Ownership }
@@ -69,10 +70,12 @@ fn change(caller: Staff<Text>, request: Request, id: Str, patch: http.Patch<Comp
   database.write(request, caller, (state, tx) => {
     // allow(mass-assignment): a manager may change every field of a company.
     company = patch.applied_to(error.found(state.companies.get(id)))
+    before = copy state
     old_family = companies.family_of(state.companies, id)
     save(edit state, id, company)
 
     // A company that changes families takes its deals along, which may affect both.
+    deputies.refuse_takeover(before, state, [id, old_family.head])
     new_family = companies.family_of(state.companies, id)
     handover.update_meetings(edit state, old_family.members + new_family.members, tx.now)
     http.json_of(200, view(id, company))

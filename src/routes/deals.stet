@@ -6,6 +6,7 @@ import server/http { Created, Reply, Request, Response, SignedIn, Staff }
 import server/verbs { Verbs }
 import ../companies
 import ../deals { Deal }
+import ../deputies
 import ../handover
 import ../names { Name }
 import ../ownership
@@ -63,16 +64,6 @@ fn rep_for(state: State, new: NewDeal) -> Text {
     fail error.conflict("someone else has an open deal with this family", code: "deal_conflict")
   }
 
-  family = companies.family_of(state.companies, new.company).members
-  if family.any(
-    company => state.meetings.count_by(it => it.company_and_deputy, (company, rep)) > 0
-  ) {
-    fail error.conflict(
-      "a deputy can't acquire an account that they cover",
-      code: "deputy_cannot_own",
-    )
-  }
-
   rep
 }
 
@@ -90,7 +81,9 @@ fn close(caller: Staff<Text>, request: Request, id: Str) -> Response {
 }
 
 fn save(edit state: State, id: Str, deal: Deal, now: Moment) {
+  before = copy state
   state.deals.put(id, deal)
+  deputies.refuse_takeover(before, state, [deal.company])
   family = companies.family_of(state.companies, deal.company)
   handover.update_meetings(edit state, family.members, now)
 }

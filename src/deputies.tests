@@ -1,0 +1,80 @@
+import server/scenarios { TestClient }
+import ./scenes {
+  add_absence, add_company, book_at, close_deal, open_deal, open_office, owner_of, plan_json,
+  prospect, put_rep, set_parent, with_server,
+}
+
+// Cy covers Ann's meeting with Acme, which is either still to come or over. Returns Acme's id.
+fn cover_acme(boss: TestClient) -> Text {
+  _ = put_rep(boss, "ann", deputy: "cy")
+  _ = add_absence(boss, "ann", "03-01T00:00", "04-01T00:00")
+  acme = book_at(boss, prospect("Acme", "DE"), "cy", "03-01T10:00").text_at("company")
+  scenarios.wait(each(1s, 2h))
+  acme
+}
+
+test "a merger can't bring a deputy the account by a deal opened after covering" with scenarios {
+  with_server(() => {
+    (boss, _) = open_office()
+    acme = cover_acme(boss)
+    (japan, holding) = (add_company(boss, "Acme Japan", "JP"), add_company(boss, "Holding", "FR"))
+    deal = open_deal(boss, japan, "cy").text_at("id")
+    expect open_deal(boss, holding, "cy").status() == 201
+    expect set_parent(boss, japan, acme).text_at("error") == "deputy_cannot_own"
+    expect set_parent(boss, acme, holding).text_at("error") == "deputy_cannot_own"
+    expect owner_of(boss, acme) == "ann"
+
+    expect close_deal(boss, deal).status() == 200
+    expect set_parent(boss, japan, acme).status() == 200 and owner_of(boss, japan) == "ann"
+  })
+}
+
+test "a deputy's later deal can't take over when an older one closes or leaves" with scenarios {
+  with_server(() => {
+    (boss, _) = open_office()
+    acme = cover_acme(boss)
+    lyon = add_company(boss, "Acme Lyon", "FR", parent: acme)
+    japan = add_company(boss, "Acme Japan", "JP")
+    older = open_deal(boss, lyon, "ann").text_at("id")
+    later = open_deal(boss, japan, "cy").text_at("id")
+    expect set_parent(boss, japan, acme).status() == 200
+
+    expect close_deal(boss, older).text_at("error") == "deputy_cannot_own"
+    expect boss.patch("/companies/{lyon}", `{"parent":null}`).text_at("error")
+      == "deputy_cannot_own"
+    for deal in [later, older] { expect close_deal(boss, deal).status() == 200 }
+    expect owner_of(boss, acme) == "ann"
+  })
+}
+
+test "a deal that's older than the cover still holds a merged family" with scenarios {
+  with_server(() => {
+    (boss, _) = open_office()
+    japan = add_company(boss, "Acme Japan", "JP")
+    _ = open_deal(boss, japan, "cy")
+    acme = cover_acme(boss)
+    expect set_parent(boss, japan, acme).status() == 200 and owner_of(boss, acme) == "cy"
+  })
+}
+
+test "a manager can still give a deputy the account by territory, and then a deal" with scenarios {
+  with_server(() => {
+    (boss, _) = open_office()
+    acme = cover_acme(boss)
+    nippon = add_company(boss, "Nippon", "JP")
+    _ = open_deal(boss, nippon, "cy")
+    is_merged = each(true, false)
+    reply = if is_merged {
+      set_parent(boss, acme, nippon)
+    } else {
+      boss.put("/territories", plan_json("cy", "bo"))
+    }
+
+    expect reply.status() == 200 and owner_of(boss, acme) == "cy"
+    expect open_deal(boss, acme, "cy").status() == 201
+
+    // By now they have the account, so a further deal acquires nothing.
+    expect boss.put("/territories", `{"territories":[],"fallback":"ann"}`).status() == 200
+    expect open_deal(boss, acme, "cy").status() == 201
+  })
+}
