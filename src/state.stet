@@ -5,7 +5,7 @@ import ./calendar { Absence }
 import ./companies { Companies }
 import ./deals { Deals }
 import ./deputies
-import ./meetings { Meetings, Rescheduling }
+import ./meetings { Meeting, Meetings, Rescheduling }
 import ./ownership
 import ./reps { Rep }
 import ./roles { Role }
@@ -43,7 +43,9 @@ pub State is saved_state.Stored {
     tx.guard_rule("only managers change what decides ownership", is_allowed)
 
     are_times_unchanged = after.meetings.all_changes(before.meetings, (_, was, now) => {
-      was?.slot == now?.slot and was?.canceled_by == now?.canceled_by
+      was?.slot == now?.slot
+        and was?.canceled_by == now?.canceled_by
+        and was?.reschedulings == now?.reschedulings
     })
 
     kept_apart = tx.keeps_rule(
@@ -53,10 +55,9 @@ pub State is saved_state.Stored {
     proved require kept_apart
 
     are_new_times_recorded = after.meetings.all_changes(before.meetings, (_, was, now) => {
-      promised = was?.slot else return true
+      promised = was else return true
       meeting = now else return false
-      record = Rescheduling { previous: promised, user: tx.user_id, at: tx.now }
-      meeting.slot == promised or meeting.reschedulings.last() == record
+      is_time_accounted_for(promised, meeting, tx.user_id, tx.now)
     })
 
     kept_promises = tx.keeps_rule(
@@ -79,6 +80,14 @@ pub State is saved_state.Stored {
       are_rightfully_owned(after, meetings_at_stake(before, after, affected, tx.now), tx.now),
     )
   }
+}
+
+// Either the time and its records are as they were, or one record of the old time follows the rest.
+fn is_time_accounted_for(promised: Meeting, meeting: Meeting, user: Str, now: Moment) -> Bool {
+  if meeting.reschedulings == promised.reschedulings { return meeting.slot == promised.slot }
+  meeting.reschedulings
+      == promised.reschedulings + [Rescheduling { previous: promised.slot, user, at: now }]
+    and meeting.slot.minutes == promised.slot.minutes
 }
 
 fn are_rightfully_owned(state: State, ids: [Text], now: Moment) -> Bool {

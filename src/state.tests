@@ -5,6 +5,7 @@ import ./deals { Deal }
 import ./meetings { Meeting }
 import ./ownership { Ownership }
 import ./samples { at, slot_at }
+import ./slots { Slot }
 
 const some_rep = Rep { name: "Di", time_zone: "UTC", hours: [] }
 
@@ -102,6 +103,33 @@ test "a promised time changes only by a recorded rescheduling" {
   expect broken_rule(state => postpone(edit state, is_recorded: true)) == ""
   expect broken_rule(state => postpone(edit state, is_recorded: false)) == rule
   expect broken_rule(state => state.meetings.remove("m")) == rule
+}
+
+test "records of earlier times are never erased, rewritten or made up" {
+  var postponed = office()
+  postpone(edit postponed, is_recorded: true)
+  first = Rescheduling { previous: slot_at("03-02T10:00"), user: "user", at: at("03-01T09:00") }
+  second = Rescheduling { ..first, previous: slot_at("03-03T10:00") }
+  (same, later) = (slot_at("03-03T10:00"), slot_at("03-04T10:00"))
+  edits: List<(Slot, List<Rescheduling>, Bool)> = [
+    (later, [first, second], true),
+    (same, [first, second], true),
+    (same, [], false),
+    (same, [first, first], false),
+    (later, [second], false),
+    (later, [Rescheduling { ..first, user: "other" }, second], false),
+    (later, [first, Rescheduling { ..second, user: "other" }], false),
+    (slot_at("03-04T10:00", 30), [first, second], false),
+  ]
+
+  for (slot, reschedulings, is_allowed) in edits {
+    broken = broken_rule_from(postponed, state => edit_meeting(edit state, it => {
+      it = Meeting { ..it, slot, reschedulings }
+    }))
+
+    expect broken
+      == if is_allowed { "" } else { "a promised time changes only by a recorded rescheduling" }
+  }
 }
 
 test "a past or canceled meeting never changes" {

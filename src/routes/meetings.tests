@@ -109,3 +109,29 @@ test "a meeting that missed a handover while the clock was fast is rescheduled w
     expect reschedule_to(sam, id, "bo", "03-02T10:00").text_at("ownership.owner") == "bo"
   })
 }
+
+test "all of a meeting's 50 reschedulings stay on record, through a handover and a cancellation"
+    with scenarios {
+  with_server(() => {
+    (boss, sam) = open_office()
+    starts = ["03-02T09:00", "03-02T10:00", "03-02T11:00"]
+    booked = book_at(sam, prospect("Acme", "DE"), "ann", starts[0])
+    id = booked.text_at("id")
+    for count in 1..=50 {
+      if count == 3 {
+        expect boss.put("/territories", scenes.plan_json("bo", "bo")).status() == 200
+      }
+
+      host = if count < 3 { "ann" } else { "bo" }
+      expect reschedule_to(sam, id, host, starts[count % 3]).status() == 200
+    }
+
+    expect reschedule_to(sam, id, "bo", starts[0]).text_at("error") == "too_many_reschedulings"
+    canceled = boss.post("/meetings/{id}/cancel", "")
+    expect canceled.int_at("reschedulings.size") == 50
+    for index in 0..50 {
+      expect time_at(canceled, "reschedulings.{index}.previous.start") == at(starts[index % 3])
+      expect canceled.text_at("reschedulings.{index}.user") == booked.text_at("booked_by")
+    }
+  })
+}
