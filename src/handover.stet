@@ -42,6 +42,16 @@ fn assign(meeting: Meeting, rightful: Ownership, is_owner_free: Bool) -> Assignm
     result.host == rightful.owner or (not is_owner_free and result.host_role.is_former)
   }
 
+  // A marked meeting keeps its mark until the owner attends, which they do as soon as they can.
+  claim if meeting.host_role.is_former {
+    result.host == rightful.owner or (not is_owner_free and result.host_role.is_former)
+  }
+
+  // Any other meeting is left with its host for as long as its owner is the same.
+  claim if rightful.owner == meeting.ownership.owner and not meeting.host_role.is_former {
+    result.host == meeting.host and result.host_role == meeting.host_role
+  }
+
   is_wanted = needs_new_host(meeting, rightful.owner)
   if meeting.host == rightful.owner or (is_wanted and is_owner_free) {
     return Assignment { ownership: rightful, host: rightful.owner, host_role: :owner }
@@ -55,8 +65,18 @@ data Case { id: Text, meeting: Meeting, rightful: Ownership }
 
 // Returns what it takes to give these meetings their rightful owners, in the order of booking.
 fn effects(state: State, ids: [Text], now: Moment) -> List<Effect> {
+  claim every effect in result {
+    state.meetings.row(effect.meeting) is some(meeting)
+      and meeting.may_pass_to(
+        effect.after.ownership.owner, effect.after.host, effect.after.host_role,
+      )
+  }
+
   var owners = ownership.Lookup(state), cases = List<Case>()
-  for (id, meeting) in state.meetings.get_all(ids.sorted()) {
+  for id in ids.sorted() {
+    invariant every case in cases { state.meetings.row(case.id) == some(case.meeting) }
+
+    meeting = state.meetings.get(id) else panic("meetings are never removed")
     cases.push(Case { id, rightful: owners.of_company(state, meeting.company), meeting })
   }
 
@@ -93,6 +113,11 @@ fn movable_meetings(state: State, cases: [Case], now: Moment) -> Set<Text> {
 }
 
 fn effect_on(state: State, case: Case, is_owner_free: Bool, now: Moment) -> Effect {
+  claim result.meeting == case.id and result.slot == case.meeting.slot
+  claim case.meeting.may_pass_to(
+    result.after.ownership.owner, result.after.host, result.after.host_role,
+  )
+
   Meeting { company, slot, host, host_role, .. } = case.meeting
   before = Assignment { ownership: case.meeting.ownership, host, host_role }
   after = assign(case.meeting, case.rightful, is_owner_free)

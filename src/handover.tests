@@ -78,3 +78,22 @@ test "meetings follow mergers, spin-offs and deals" with scenarios {
     expect ids.map(id => summary(sam, id)) == ["ann ann owner booked", "bo bo owner booked"]
   })
 }
+
+test "a mark outlasts later handovers, until one finds the owner free" with scenarios {
+  with_server(() => {
+    (boss, sam) = open_office()
+    booked = book_at(sam, prospect("Acme", "DE"), "ann", "03-02T10:00")
+    id = booked.text_at("id")
+    clash = book_at(sam, prospect("Zeta", "FR"), "bo", "03-02T10:00").text_at("id")
+    for _ in 0..2 {
+      expect boss.put("/territories", plan_json("bo", "bo")).text_at("needs_rescheduling.0.meeting")
+        == id
+    }
+
+    deal = open_deal(boss, booked.text_at("company")).text_at("id")
+    _ = sam.post("/meetings/{clash}/cancel", "")
+    expect summary(sam, id) == "bo ann former_owner needs_rescheduling"
+    _ = scenes.close_deal(boss, deal)
+    expect summary(sam, id) == "bo bo owner booked"
+  })
+}

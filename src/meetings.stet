@@ -35,11 +35,24 @@ pub data Meeting is Json {
 
 pub fn Meeting.is_upcoming(self, now: Moment) -> Bool { @canceled_by is none and now < @slot.start }
 
+// Unless it's rescheduled, a meeting passes to its owner or stays with its host. One that stays
+// also remembers whether that host came as a deputy, which deputies.stet relies on.
+pub fn Meeting.may_pass_to(self, owner: Str, host: Str, host_role: HostRole) -> Bool {
+  is_handed_over = @host_role.is_former or owner != @ownership.owner
+  host == owner
+    or (host == @host
+      and host_role.is_former == is_handed_over
+      and host_role.is_deputy == @host_role.is_deputy)
+}
+
 pub type Status = booked | needs_rescheduling | past | canceled
 pub Status is Json
 
 // This isn't stored, so that it follows the clock and the host's absences.
 pub fn Meeting.status(self, state: State, now: Moment) -> Status {
+  // A meeting that waits for its new owner never looks settled.
+  claim if @is_upcoming(now) and @host_role.is_former { result is :needs_rescheduling }
+
   if @canceled_by is not none { return :canceled }
   if @slot.start <= now { return :past }
   is_host_away = state.absences.all().under(@host).any(row => row.value().overlaps(@slot))

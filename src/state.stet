@@ -66,6 +66,20 @@ pub State is saved_state.Stored {
     )
     proved require kept_promises
 
+    are_marks_kept = after.meetings.all_changes(before.meetings, (_, was, now) => {
+      earlier = was else return true
+      meeting = now else return false
+      is_rescheduled = meeting.reschedulings.size > earlier.reschedulings.size
+      is_rescheduled
+        or earlier.may_pass_to(meeting.ownership.owner, meeting.host, meeting.host_role)
+    })
+
+    kept_marks = tx.keeps_rule(
+      "a meeting that's handed over is marked until its owner hosts it or it's rescheduled",
+      are_marks_kept,
+    )
+    proved require kept_marks
+
     is_history_kept = after.meetings.all_old_rows(before.meetings, it => it.is_upcoming(tx.now))
     tx.guard_rule("a past or canceled meeting never changes", is_history_kept)
 

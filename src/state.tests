@@ -2,7 +2,7 @@
 // would notice if a rule were weakened or removed.
 import ./companies { Company }
 import ./deals { Deal }
-import ./meetings { Meeting }
+import ./meetings { HostRole, Meeting }
 import ./ownership { Ownership }
 import ./samples { at, slot_at }
 import ./slots { Slot }
@@ -130,6 +130,25 @@ test "records of earlier times are never erased, rewritten or made up" {
     expect broken
       == if is_allowed { "" } else { "a promised time changes only by a recorded rescheduling" }
   }
+}
+
+// Gives every account to Cy.
+fn hand_over(edit state: State, host: Str, host_role: HostRole) {
+  state.plans.put(state.plans.size() + 1, plan_for("cy"))
+  edit_meeting(edit state, it => {
+    it = Meeting { ..it, ownership: Ownership { owner: "cy", rule: :fallback }, host, host_role }
+  })
+}
+
+test "a meeting that's handed over is marked until its owner hosts it or it's rescheduled" {
+  rule = "a meeting that's handed over is marked until its owner hosts it or it's rescheduled"
+  var before = office()
+  if each(false, true) { hand_over(edit before, "ann", :former_owner) }
+  expect broken_rule_from(before, state => hand_over(edit state, "cy", :owner)) == ""
+  expect broken_rule_from(before, state => hand_over(edit state, "ann", :former_owner)) == ""
+  expect broken_rule_from(before, state => hand_over(edit state, "ann", :deputy)) == rule
+  expect broken_rule_from(before, state => hand_over(edit state, "ann", :former_deputy)) == rule
+  expect broken_rule_from(before, state => hand_over(edit state, "bo", :former_owner)) == rule
 }
 
 test "a past or canceled meeting never changes" {
