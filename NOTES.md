@@ -44,7 +44,8 @@ SPEC.md is a brief, so these were decided without the owner.
   `from`, which has to be within ten years.
 - A deputy is only offered for times before the owner's next free one, and their own deputy never is.
   The owner's free times can always be booked.
-- A shift that doesn't end after its start runs into the next day.
+- A shift that doesn't end after its start runs into the next day. A quarter-hour is working time
+  only if one shift covers all of it.
 - New hours or a new deputy leave existing meetings as they are.
 - Opening or closing a deal, and editing a company, hand meetings over as a territory change does. If
   two meetings want a new owner's same time, the one that was booked first is preferred.

@@ -14,8 +14,24 @@ pub data Shift is Json { days: List<Weekday>, start: TimeOfDay, end: TimeOfDay }
 const ms_per_quarter = 15m.ms()
 const ms_per_day = 24h.ms()
 
+// Whether the quarter of an hour at `time`, in ms since midnight, is in this shift. Monday is 0.
+spec fn Shift.has_quarter(self, weekday: Int, time: Int) -> Bool {
+  (start, end) = (@start.ms_since_midnight(), @end.ms_since_midnight())
+  began_today = @days.any(day => Int(day) == weekday) and start <= time
+  began_yesterday = @days.any(day => (Int(day) + 1) % 7 == weekday)
+  ends_in_time = time + 15 * 60 * 1_000 <= end
+  if start < end {
+    began_today and ends_in_time
+  } else {
+    (began_today and time + 15 * 60 * 1_000 <= end + 24 * 60 * 60 * 1_000)
+      or (began_yesterday and ends_in_time)
+  }
+}
+
 // Returns whether the whole quarter of an hour that begins at `local` is in this shift.
 fn Shift.covers(self, local: LocalTime) -> Bool {
+  claim result == @has_quarter(local.date.weekday() - 1, local.time.ms_since_midnight())
+
   (start, end) = (@start.ms_since_midnight(), @end.ms_since_midnight())
   length = if start < end { end - start } else { end - start + ms_per_day }
   @days.any(day => {
@@ -37,12 +53,28 @@ pub data Calendar {
   booked: Set<Quarter> = Set(),
 }
 
+spec fn Calendar.is_on_shift(self, quarter: Quarter) -> Bool {
+  moment = Moment.checked_from_seconds(quarter * 15 * 60) else return false
+  local = @zone.to_local(moment)
+  @hours.any(shift => shift.has_quarter(local.date.weekday() - 1, local.time.ms_since_midnight()))
+}
+
 fn Calendar.is_working(self, quarter: Quarter) -> Bool {
+  claim result == @is_on_shift(quarter)
+
   local = @zone.to_local(slots.start_of(quarter))
   @hours.any(shift => shift.covers(local))
 }
 
+// Whether a meeting would be within working hours, and clear of absences and of other meetings.
+pub spec fn Calendar.has_room(self, slot: Slot) -> Bool {
+  @absences.all(away => away.end <= slot.start or slot.start + 1m * slot.minutes <= away.start)
+    and slot.quarters().all(quarter => not @booked.has(quarter) and @is_on_shift(quarter))
+}
+
 pub fn Calendar.is_free(self, slot: Slot) -> Bool {
+  claim result == @has_room(slot)
+
   slot.quarters().all(quarter => not @booked.has(quarter) and @is_working(quarter))
     and not @absences.any(absence => absence.overlaps(slot))
 }
@@ -61,9 +93,30 @@ pub fn Calendar.free_slots(self, from: Moment, minutes: Minutes, limit: Int) -> 
       and slot.quarters().all(quarter => not @booked.has(quarter))
   }
 
+  claim every slot in result { @has_room(slot) }
+  claim every index in 1..result.size { result[index - 1].start < result[index].start }
+  claim result.size <= max(limit, 0)
+
+  // A free time within 366 days is left out only if the result is full of earlier ones.
+  claim every start: slots.Start {
+    if from <= start < from + 24h * 366 and @has_room(Slot { start, minutes }) {
+      result.any(it => it.start == start)
+        or (result.size >= limit and result.all(it => it.start < start))
+    }
+  }
+
   var found = List<Slot>()
   first = slots.quarter_at(from - 1us) + 1
   for quarter in first..first + searched_quarters {
+    invariant every slot in found { slot.start.micros() < quarter * 900_000_000 }
+    invariant every start: slots.Start {
+      if from <= start
+          and start.micros() < quarter * 900_000_000
+          and @has_room(Slot { start, minutes }) {
+        found.any(it => it.start == start)
+      }
+    }
+
     if found.size >= limit { break }
     slot = Slot { start: slots.start_of(quarter), minutes }
     if @is_free(slot) { found.push(slot) }

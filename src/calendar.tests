@@ -47,3 +47,19 @@ test "a search starts at the next quarter, and ends if there are no hours" {
   expect calendar.free_slots(at("03-01T09:16"), 60, 1) == [slot_at("03-01T09:30")]
   expect working("UTC", "[]").free_slots(at("03-01T00:00"), 60, 1).is_empty()
 }
+
+test "a shift is an hour shorter or longer on the night that the clocks change" {
+  berlin = working("Europe/Berlin", `[{"days":["sun"],"start":"01:00","end":"04:00"}]`)
+  expect berlin.free_slots(at("03-27T00:00"), 120, 2)
+    == [slot_at("03-28T00:00", 120), slot_at("04-03T23:00", 120)]
+  expect berlin.free_slots(at("03-01T00:00"), 240, 2) == [slot_at("10-30T23:00", 240)]
+}
+
+test "a quarter of an hour counts only if one shift covers all of it" {
+  calendar = working(
+    "UTC",
+    `[{"days":["mon"],"start":"09:01","end":"09:40"},{"days":["mon"],"start":"09:40","end":"10:14"}]`,
+  )
+  expect calendar.free_slots(at("03-01T00:00"), 15, 3).map(it => it.start)
+    == [at("03-01T09:15"), at("03-01T09:45"), at("03-08T09:15")]
+}

@@ -25,8 +25,18 @@ pub data Slot is Json { start: Start, minutes: Minutes }
 pub fn Slot.end(self) -> Moment { @start + 1m * @minutes }
 
 pub fn Slot.quarters(self) -> List<Quarter> {
+  claim result == range_list(quarter_at(@start), quarter_at(@start) + @minutes / 15)
+
   first = quarter_at(@start)
   List.filled_by(@minutes / 15, index => first + index)
+}
+
+// The store keeps a host's meetings apart by their quarters, which this shows to be enough.
+pub proof fn overlapping_slots_share_a_quarter(a: Slot, b: Slot) {
+  claim if a.start <= b.start < a.start + 1m * a.minutes { a.quarters().has(b.quarters()[0]) }
+
+  offset = quarter_at(b.start) - quarter_at(a.start)
+  if a.start <= b.start < a.start + 1m * a.minutes { prove a.quarters()[offset] == b.quarters()[0] }
 }
 
 test "a slot takes each quarter from its start up to its end" {
