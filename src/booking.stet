@@ -13,6 +13,28 @@ pub data Choice { wish: Wish, host: Text, start: Start }
 
 fn Choice.slot(self) -> Slot { Slot { start: @start, minutes: @wish.minutes } }
 
+// Whether the host is free at the chosen time, and is the owner or a deputy whose cover is needed.
+spec fn is_on_offer(state: State, owner: Str, choice: Choice) -> Bool {
+  opaque
+  Choice { wish, host, start } = choice
+  rep = offers.stored_rep(state, owner)
+  wish.from <= start < wish.from + 24h * 366
+    and (host == owner
+      or (rep.deputy == host
+        and offers.needs_cover(rep, offers.calendar_for(state, owner, wish), wish, start)))
+    and offers.calendar_of(state, host, start, start + 1m * wish.minutes)
+      .has_room(Slot { start, minutes: wish.minutes })
+}
+
+// Whether a meeting is as it was chosen, and has its company's owner, whoever hosts it.
+spec fn is_as_chosen(state: State, meeting: Meeting, choice: Choice) -> Bool {
+  ownership.of_company(state, meeting.company) == meeting.ownership
+    and is_on_offer(state, meeting.ownership.owner, choice)
+    and meeting.slot == Slot { start: choice.start, minutes: choice.wish.minutes }
+    and meeting.host == choice.host
+    and not meeting.host_role.is_former
+}
+
 // A territory change may hand over every upcoming meeting at once, and has to fit in one change.
 const max_upcoming = 10_000
 
@@ -24,6 +46,10 @@ pub fn new_meeting(
   user: Str,
   now: Moment,
 ) -> Meeting {
+  claim if succeeds {
+    result.company == company and is_as_chosen(state, result, choice)
+  }
+
   if state.meetings.all_by(it => it.uncanceled_start).after(now).count() >= max_upcoming {
     fail error.conflict("there are too many upcoming meetings", code: "too_many_meetings")
   }
@@ -46,6 +72,10 @@ const max_reschedulings = 50
 
 // `others` has to be without this meeting, so that its new time may overlap its old one.
 pub fn reschedule(others: State, edit meeting: Meeting, choice: Choice, user: Str, now: Moment) {
+  claim if succeeds {
+    meeting.company == (old meeting).company and is_as_chosen(others, meeting, choice)
+  }
+
   if meeting.reschedulings.size >= max_reschedulings {
     fail error.conflict("cancel this meeting and book another", code: "too_many_reschedulings")
   }
@@ -66,6 +96,8 @@ pub fn reschedule(others: State, edit meeting: Meeting, choice: Choice, user: St
 // Fails unless the choice is still on offer. The owner's own times always are, since a customer may
 // prefer to wait.
 fn check_choice(state: State, owner: Str, choice: Choice) -> HostRole {
+  claim succeeds == is_on_offer(state, owner, choice)
+
   Choice { wish, host, start } = choice
   error.check(
     wish.from <= start < wish.from + calendar.search_window,

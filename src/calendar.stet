@@ -85,7 +85,9 @@ const searched_quarters = search_window.ms() / ms_per_quarter
 
 // Returns the first `limit` free slots that start at `from` or later.
 pub fn Calendar.free_slots(self, from: Moment, minutes: Minutes, limit: Int) -> List<Slot> {
-  claim every slot in result { from <= slot.start and slot.minutes == minutes }
+  claim every slot in result {
+    from <= slot.start < from + 24h * 366 and slot.minutes == minutes
+  }
 
   // No moment of an offered meeting falls in an absence, and none of its quarters is booked.
   claim every slot in result {

@@ -5,7 +5,7 @@ import tzdata
 import ./calendar { Calendar }
 import ./meetings
 import ./reps { Rep }
-import ./slots { Minutes }
+import ./slots { Minutes, Slot, Start }
 import ./state { State }
 
 // What the customer asks for: a meeting of this length that starts at `from` or later.
@@ -14,6 +14,8 @@ pub data Wish { from: Moment, minutes: Minutes }
 const max_lead = 24h * 3_653
 
 pub fn Wish.new(from: Moment?, minutes: Minutes, now: Moment) -> Wish {
+  claim if succeeds { result.from >= now + 1us and result.minutes == minutes }
+
   asked = from else now
   error.check(asked - now <= max_lead, "from must be within ten years")
   Wish { from: max(asked, now + 1us), minutes }
@@ -30,15 +32,51 @@ pub fn may_cover(
   next - from > max_wait and start < next
 }
 
-pub data Offer is Json {
-  host: Text,
-  is_deputy: Bool,
-  times: List<Moment>,
-  owner_next_free: Moment?,
+// Whether this is a free time in the year that a wish looks ahead.
+spec fn can_meet(diary: Calendar, wish: Wish, start: Start) -> Bool {
+  wish.from <= start < wish.from + 24h * 366
+    and diary.has_room(Slot { start, minutes: wish.minutes })
+}
+
+// Whether the owner can neither meet within the days that a customer may wait, nor by `start`.
+pub spec fn needs_cover(owner: Rep, diary: Calendar, wish: Wish, start: Moment) -> Bool {
+  every free: Start {
+    if can_meet(diary, wish, free) {
+      free - wish.from > 24h * owner.max_wait_days and free > start
+    }
+  }
+}
+
+pub data Offer is Json { host: Text, is_deputy: Bool, times: List<Start>, owner_next_free: Moment? }
+
+spec fn are_free_from_first(times: [Start], diary: Calendar, wish: Wish) -> Bool {
+  (every start in times { can_meet(diary, wish, start) }) and every start: Start {
+    if can_meet(diary, wish, start) { times.size > 0 and times[0] <= start }
+  }
 }
 
 pub fn offer(state: State, owner: Str, wish: Wish, limit: Int) -> Offer {
   require limit >= 1
+  spec owner_rep = stored_rep(state, owner)
+  spec owner_diary = calendar_for(state, owner, wish)
+  claim if result.is_deputy {
+    owner_rep.deputy == result.host
+      and not result.times.is_empty()
+      and every start in result.times { needs_cover(owner_rep, owner_diary, wish, start) }
+  } else {
+    result.host == owner
+  }
+
+  // A customer isn't left to wait too long while the deputy could meet them sooner.
+  claim if not result.is_deputy and owner_rep.deputy is some(deputy) {
+    diary = calendar_for(state, deputy, wish)
+    every start: Start {
+      not (can_meet(diary, wish, start) and needs_cover(owner_rep, owner_diary, wish, start))
+    }
+  }
+
+  // The times are the host's, and begin with their earliest.
+  claim are_free_from_first(result.times, calendar_for(state, result.host, wish), wish)
 
   rep = stored_rep(state, owner)
   times = free_times(state, owner, wish, limit)
@@ -55,16 +93,27 @@ pub fn offer(state: State, owner: Str, wish: Wish, limit: Int) -> Offer {
 }
 
 pub fn is_cover_offered(state: State, owner: Str, host: Str, wish: Wish, start: Moment) -> Bool {
+  spec owner_rep = stored_rep(state, owner)
+  claim result
+    == (owner_rep.deputy == host
+      and needs_cover(owner_rep, calendar_for(state, owner, wish), wish, start))
+
   rep = stored_rep(state, owner)
   owner_next_free = free_times(state, owner, wish, 1).first()
   rep.deputy == host and may_cover(start, wish.from, owner_next_free, rep.max_wait())
 }
 
-fn free_times(state: State, rep: Str, wish: Wish, limit: Int) -> List<Moment> {
-  until = wish.from + calendar.search_window + 1m * wish.minutes
-  calendar_of(state, rep, wish.from, until)
-    .free_slots(wish.from, wish.minutes, limit)
-    .map(slot => slot.start)
+fn free_times(state: State, rep: Str, wish: Wish, limit: Int) -> List<Start> {
+  claim if limit >= 1 {
+    are_free_from_first(result, calendar_for(state, rep, wish), wish)
+  }
+
+  calendar_for(state, rep, wish).free_slots(wish.from, wish.minutes, limit).map(slot => slot.start)
+}
+
+// Returns a calendar that's right for every slot that a wish could be offered.
+pub fn calendar_for(state: State, rep: Str, wish: Wish) -> Calendar {
+  calendar_of(state, rep, wish.from, wish.from + calendar.search_window + 1m * wish.minutes)
 }
 
 // Returns a calendar that's right for slots that lie between `from` and `until`.
@@ -78,6 +127,8 @@ pub fn calendar_of(state: State, id: Str, from: Moment, until: Moment) -> Calend
   }
 }
 
-fn stored_rep(state: State, id: Str) -> Rep {
+pub fn stored_rep(state: State, id: Str) -> Rep {
+  claim state.reps.row(id) == some(result)
+
   state.reps.get(id) else panic("representatives are never removed")
 }

@@ -30,6 +30,7 @@ pub fn put_rep(
   id: Str,
   time_zone: Str = "UTC",
   deputy: Text? = none,
+  max_wait_days: Int? = none,
 ) -> Reply {
   hours = json.decode<List<Shift>>(
     `[{"days":["mon","tue","wed","thu","fri"],"start":"09:00","end":"17:00"}]`
@@ -37,7 +38,9 @@ pub fn put_rep(
     panic("those are hours")
   }
 
-  rep = json.object().put("name", id.upper_ascii()).put("time_zone", time_zone).put("hours", hours)
+  var rep =
+    json.object().put("name", id.upper_ascii()).put("time_zone", time_zone).put("hours", hours)
+  if max_wait_days is some(days) { rep = rep.put("max_wait_days", days) }
   manager.put("/reps/{id}", rep.put("deputy", deputy).finish())
 }
 

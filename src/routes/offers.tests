@@ -51,6 +51,45 @@ test "a deputy is offered only if the wait is too long and they're free sooner" 
   })
 }
 
+test "the owner's own limit on waiting decides when a deputy is offered and booked" with scenarios {
+  with_server(() => {
+    (boss, sam) = open_office()
+    (acme, from, days) = (prospect("Acme", "DE"), at("03-02T09:00"), each(0, 2, 30, 365))
+    _ = put_rep(boss, "bo", max_wait_days: 10)
+    _ = put_rep(boss, "ann", deputy: "bo", max_wait_days: days)
+    cover = json.object()
+      .put("prospect", acme)
+      .put("contact", "Kim")
+      .put("host", "bo")
+      .put("from", from)
+      .put("start", from)
+      .finish()
+
+    for (longer, host, status) in [(0m, "ann", 409), (1m, "bo", 201)] {
+      absence = json.object().put("start", from - 1h).put("end", from + 24h * days + longer)
+      _ = sam.post("/reps/ann/absences", absence.finish())
+      expect ask(sam, acme, from).text_at("offer.host") == host
+      expect sam.post("/meetings", cover).status() == status
+    }
+  })
+}
+
+test "a deputy covers for an owner with no time all year, but the deputy's deputy doesn't"
+    with scenarios {
+  with_server(() => {
+    (boss, sam) = open_office()
+    acme = prospect("Acme", "DE")
+    for (rep, deputy) in [("ann", "bo"), ("bo", "cy")] { _ = put_rep(boss, rep, deputy: deputy) }
+    years = `{"start":"2027-01-01T00:00:00Z","end":"2030-01-01T00:00:00Z"}`
+    _ = sam.post("/reps/ann/absences", years)
+    expect ask(sam, acme).text_at("offer.host") == "bo"
+
+    _ = sam.post("/reps/bo/absences", years)
+    expect ask(sam, acme).json_at("offer") == `{"host":"ann","is_deputy":false,"times":[]}`
+    expect scenes.book_at(sam, acme, "cy", "03-02T09:00").text_at("error") == "wrong_host"
+  })
+}
+
 test "an offer needs a plan, and is never in the past or absurdly far ahead" with scenarios {
   with_server(() => {
     acme = prospect("Acme", "DE")
