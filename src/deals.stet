@@ -26,9 +26,51 @@ pub type Deals = store.Table<Text, Deal, store.InMemory, DealIndexes>
 pub data OpenDeal { id: Text, company: Text, rep: Text }
 
 pub fn open_in(deals: Deals, family: Family) -> List<OpenDeal> {
-  family.members.flat_map(company => {
-    deals
-      .all_with_key(it => it.open_with, company)
-      .map(row => OpenDeal { id: row.key(), company, rep: row.value().rep })
-  })
+  claim every found in result {
+    deals.row(found.id) is some(deal)
+      and deal.closed_at is none
+      and family.members.has(deal.company)
+      and found.company == deal.company
+      and found.rep == deal.rep
+  }
+
+  claim every id: Text {
+    if deals.row(id) is some(deal) and deal.closed_at is none and family.members.has(deal.company) {
+      result.any(it => it.id == id)
+    }
+  }
+
+  var open = List<OpenDeal>()
+  for done, company in family.members {
+    invariant every id: Text {
+      if deals.row(id) is some(deal)
+          and deal.closed_at is none
+          and family.members[..done].has(deal.company) {
+        open.any(it => it.id == id)
+      }
+    }
+
+    open.append(open_with(deals, company))
+  }
+
+  open
+}
+
+fn open_with(deals: Deals, company: Str) -> List<OpenDeal> {
+  claim every found in result {
+    deals.row(found.id) is some(deal)
+      and deal.closed_at is none
+      and deal.company == company
+      and found.company == company
+      and found.rep == deal.rep
+  }
+
+  claim every id: Text {
+    if deals.row(id) is some(deal) and deal.closed_at is none and deal.company == company {
+      result.any(it => it.id == id)
+    }
+  }
+
+  rows = deals.all_with_key(it => it.open_with, company).to_list()
+  rows.map(((id, deal)) => OpenDeal { id, company, rep: deal.rep })
 }

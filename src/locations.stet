@@ -13,7 +13,9 @@ expect is_location(each("DE", "US-CA", "FR-75C"))
 expect not is_location(each("", "de", "DEU", "US-", "US-CA-1", "-CA"))
 
 // A country contains its regions.
-pub fn contains(area: Str, location: Str) -> Bool {
+pub fn contains(area: Location, location: Location) -> Bool {
+  claim result == if area.size == 2 { location.starts_with(area) } else { location == area }
+
   area == location or area == location.cut('-').0
 }
 

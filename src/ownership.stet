@@ -77,6 +77,21 @@ pub fn account_of(state: State, family: Family) -> Account {
 
 // Returns none only before the first territory plan is saved.
 pub fn of_company(state: State, id: Str) -> Ownership? {
+  claim (result is none) == (state.plan() is none)
+  claim if state.plan() is some(plan) {
+    relatives = companies.family_of(state.companies, id)
+    state.companies.row(relatives.head) is some(head)
+      and result == decide(
+        plan,
+        Account {
+          head_id: relatives.head,
+          head,
+          open_deals: deals.open_in(state.deals, relatives),
+        },
+        id == relatives.head,
+      )
+  }
+
   family = companies.family_of(state.companies, id)
   decide(try state.plan(), account_of(state, family), is_head: id == family.head)
 }
@@ -92,12 +107,40 @@ pub type Lookup { plan: Plan?, known: Map<Text, Ownership> = Map() }
 pub fn Lookup.new(state: State) -> Lookup { Lookup { plan: state.plan() } }
 
 pub fn Lookup.of_company(edit self, state: State, id: Str) -> Ownership {
+  // The first company of a family settles the answer for each of its relatives, and for nobody
+  // else.
+  claim @known.get(id) == result and @plan == old @plan
+  claim if (old @known).has(id) {
+    identical(@known, old @known)
+  } else {
+    relatives = companies.family_of(state.companies, id)
+    @plan is some(in_force) and every other: Text {
+      if relatives.members.has(other) {
+        @known.get(other) == decide(in_force, account_of(state, relatives), other == relatives.head)
+      } else {
+        @known.get(other) == (old @known).get(other)
+      }
+    }
+  }
+
   if not @known.has(id) {
     plan = @plan else panic("nothing is booked before there's a plan")
     family = companies.family_of(state.companies, id)
     account = account_of(state, family)
     for_branches = decide(plan, account, is_head: false)
-    for member in family.members { @known[member] = for_branches }
+    for done, member in family.members {
+      invariant every other: Text {
+        @known.get(other)
+          == if family.members[..done].has(other) {
+            some(for_branches)
+          } else {
+            (old @known).get(other)
+          }
+      }
+
+      @known[member] = for_branches
+    }
+
     @known[family.head] = decide(plan, account, is_head: true)
   }
 

@@ -17,6 +17,11 @@ pub data Territory is Json {
     "min_employees can't be over max_employees"
 
 pub fn Territory.covers(self, company: Company) -> Bool {
+  spec is_in_size = @min_employees <= company.employees <= (@max_employees else company.employees)
+  spec is_in_area = @locations.is_empty()
+    or any area in @locations { locations.contains(area, company.location) }
+  claim result == (is_in_size and is_in_area)
+
   if company.employees < @min_employees { return false }
   if @max_employees is some(most) and company.employees > most { return false }
   @locations.is_empty() or @locations.any(area => locations.contains(area, company.location))
