@@ -2,7 +2,7 @@
 // of its Assignment, which is all that a handover changes.
 import json { Json }
 import ./calendar { Calendar }
-import ./meetings { HostRole, Meeting }
+import ./meetings { HostRole, Meeting, Meetings }
 import ./offers
 import ./ownership { Ownership }
 import ./slots { Slot }
@@ -21,6 +21,13 @@ pub data Effect is Json {
   outcome: Outcome,
   before: Assignment,
   after: Assignment,
+}
+
+// Whether the meeting that an effect is about is stored with its time and this assignment.
+spec fn is_stored_as(stored: Meetings, effect: Effect, assignment: Assignment) -> Bool {
+  meeting = stored.row(effect.meeting) else return false
+  Meeting { slot, host, host_role, .. } = meeting
+  slot == effect.slot and assignment == Assignment { ownership: meeting.ownership, host, host_role }
 }
 
 // Returns whether the rightful owner should attend in place of the present host. A deputy goes on
@@ -65,6 +72,8 @@ data Case { id: Text, meeting: Meeting, rightful: Ownership }
 
 // Returns what it takes to give these meetings their rightful owners, in the order of booking.
 fn effects(state: State, ids: [Text], now: Moment) -> List<Effect> {
+  claim result.all_distinct(it => it.meeting)
+  claim every effect in result { is_stored_as(state.meetings, effect, effect.before) }
   claim every effect in result {
     state.meetings.row(effect.meeting) is some(meeting)
       and meeting.may_pass_to(
@@ -73,7 +82,9 @@ fn effects(state: State, ids: [Text], now: Moment) -> List<Effect> {
   }
 
   var owners = ownership.Lookup(state), cases = List<Case>()
-  for id in ids.sorted() {
+  in_order = in_booking_order(ids)
+  for done, id in in_order {
+    invariant cases.size == done and every index in 0..done { cases[index].id == in_order[index] }
     invariant every case in cases { state.meetings.row(case.id) == some(case.meeting) }
 
     meeting = state.meetings.get(id) else panic("meetings are never removed")
@@ -83,6 +94,12 @@ fn effects(state: State, ids: [Text], now: Moment) -> List<Effect> {
   movable =
     movable_meetings(state, cases.filter(it => needs_new_host(it.meeting, it.rightful.owner)), now)
   cases.map(case => effect_on(state, case, movable.has(case.id), now))
+}
+
+fn in_booking_order(ids: [Text]) -> List<Text> {
+  claim result.all_distinct(it => it)
+
+  Set.of(ids).keys().sorted()
 }
 
 // Returns the ids of the meetings that their rightful owners can attend at the promised time.
@@ -113,7 +130,11 @@ fn movable_meetings(state: State, cases: [Case], now: Moment) -> Set<Text> {
 }
 
 fn effect_on(state: State, case: Case, is_owner_free: Bool, now: Moment) -> Effect {
-  claim result.meeting == case.id and result.slot == case.meeting.slot
+  claim result.meeting == case.id
+  claim if state.meetings.row(case.id) == some(case.meeting) {
+    is_stored_as(state.meetings, result, result.before)
+  }
+
   claim case.meeting.may_pass_to(
     result.after.ownership.owner, result.after.host, result.after.host_role,
   )
@@ -137,7 +158,15 @@ fn assigned(meeting: Meeting, to: Assignment) -> Meeting {
 }
 
 fn apply(edit state: State, changes: [Effect]) {
-  for change in changes {
+  proved require changes.all_distinct(it => it.meeting)
+  proved require every change in changes { is_stored_as(state.meetings, change, change.before) }
+  claim every change in changes { is_stored_as(state.meetings, change, change.after) }
+
+  for done, change in changes {
+    invariant every index, other in changes {
+      is_stored_as(state.meetings, other, if index < done { other.after } else { other.before })
+    }
+
     if change.after == change.before { continue }
     meeting = state.meetings.get(change.meeting) else panic("meetings are never removed")
     state.meetings.put(change.meeting, assigned(meeting, change.after))
@@ -154,6 +183,16 @@ pub fn update_meetings(edit state: State, company_ids: [Text], now: Moment) {
 
 // Puts a new territory plan in force, and returns its effect on each upcoming meeting.
 pub fn change_plan(edit state: State, plan: Plan, now: Moment) -> List<Effect> {
+  // Each listed meeting changes just as its effect says, and no other meeting changes.
+  claim every effect in result {
+    is_stored_as(old state.meetings, effect, effect.before)
+      and is_stored_as(state.meetings, effect, effect.after)
+  }
+
+  claim every id: Text {
+    result.any(it => it.meeting == id) or state.meetings.row(id) == (old state.meetings).row(id)
+  }
+
   state.plans.insert(state.plans.size() + 1, plan)
   changes = effects(state, meetings.upcoming(state.meetings, now), now)
   apply(edit state, changes)
