@@ -1,54 +1,56 @@
 // Runs generated histories against the server, beside a plain model of who owns what and which
 // times were promised.
 import json { Json }
-import server/scenarios { TestClient }
+import server/scenarios { Reply, TestClient }
+import ./account_model { Accounts, Company, Deal, Firm, Person, Place, Plan, Scale, Territory }
 import ./scenes {
-  add_absence, add_company, ask, open_deal, open_office, plan_json, prospect, put_rep, time_at,
+  add_absence, add_company, ask, close_deal, open_deal, open_office, prospect, put_rep, time_at,
   with_server,
 }
 
-type Person = ann | bo | cy
-
-table Firm | country: Str {
-  acme     | "DE"
-  brio     | "FR"
-  cask     | "JP"
-  dune     | "DE"
-}
+type Pick = Int where 0 <= it <= 7
 
 type Step =
   | book(Firm)
-  | redraw(Person, Person)
+  | redraw(Plan)
   | adopt(Firm, Firm?)
+  | describe(Firm, Place, Scale)
   | open(Firm, Person)
-  | close_oldest
+  | close(Pick)
   | leave(Person)
   | reschedule_flagged
 
-type Model {
-  ids: List<Text>,
-  germany: Person = :ann,
-  france: Person = :bo,
-  parents: List<Firm?> = [none, none, none, none],
-  deals: List<(Text, Firm, Person)> = [],  // These are open, and the oldest is first.
-  promises: Map<Text, (Firm, Moment)> = Map(),
+data Promise { firm: Firm, start: Moment, booked_in_step: Int }
+
+type Model { accounts: Accounts, promises: Map<Text, Promise> = Map(), step_count: Int = 0 }
+
+// Returns whether someone would gain a firm that they covered, thanks to deals opened since.
+fn Model.is_takeover(self, boss: TestClient, next: Accounts) -> Bool {
+  listed(boss).any(meeting => {
+    Promise { firm, booked_in_step, .. } = @promise(meeting.id)
+    fair =
+      next.deals.filter(it => it.rep.name != meeting.host or it.opened_in_step < booked_in_step)
+    meeting.host_role.ends_with("deputy")
+      and next.owner(firm).name == meeting.host
+      and @accounts.owner(firm).name != meeting.host
+      and Accounts { ..next, deals: fair }.owner(firm).name != meeting.host
+  })
 }
 
-fn Model.head(self, firm: Firm) -> Firm { @head(@parents[Int(firm)] else return firm) }
-
-// Returns the owner and the kind of rule.
-fn Model.owner(self, firm: Firm) -> (Person, Text) {
-  head = @head(firm)
-  for (_, other, rep) in @deals {
-    if @head(other) == head { return (rep, "open_deal") }
+// Expects the reply to a change that would lead to `next`, which only a takeover may stop.
+fn Model.change_accounts(edit self, boss: TestClient, next: Accounts, reply: Reply, status: Int) {
+  if @is_takeover(boss, next) {
+    expect reply.status() == 409 and reply.text_at("error") == "deputy_cannot_own"
+    return
   }
 
-  if head.country == "JP" { return (:cy, "fallback") }
-  rep = if head.country == "DE" { @germany } else { @france }
-  (rep, if head == firm { "territory" } else { "parent_territory" })
+  expect reply.status() == status
+  @accounts = next
 }
 
 fn Model.perform(edit self, boss: TestClient, step: Step) {
+  @step_count += 1
+  var next = copy @accounts
   match step {
     :book(firm) => {
       offered = ask(boss, prospect(firm.name, "US"))
@@ -58,37 +60,54 @@ fn Model.perform(edit self, boss: TestClient, step: Step) {
         .put("contact", "Kim")
         .put("host", offered.text_at("offer.host"))
         .put("start", start)
-      @promises[boss.post("/meetings", body.finish()).text_at("id")] = (firm, start)
+      @promises[boss.post("/meetings", body.finish()).text_at("id")] = Promise {
+        firm,
+        start,
+        booked_in_step: @step_count,
+      }
     }
-    :redraw(germany, france) => {
-      plan = plan_json(germany.name, france.name)
-      shown = boss.post("/territories/preview", plan)
-      expect shown.status() == 200 and boss.put("/territories", plan).body == shown.body
-      @germany = germany
-      @france = france
+    :redraw(plan) => {
+      shown = boss.post("/territories/preview", plan.json())
+      expect shown.status() == 200 and boss.put("/territories", plan.json()).body == shown.body
+      @accounts.plan = plan
     }
     :adopt(firm, parent) => {
-      var above = parent
-      while above is some(next) and next != firm { above = @parents[Int(next)] }
-      parent_json = parent.map(it => json.quote(@ids[Int(it)])) else "null"
-      reply = boss.patch("/companies/{@ids[Int(firm)]}", "\{\"parent\":{parent_json}\}")
-      expect reply.status() == if above is none { 200 } else { 409 }
-      if above is none { @parents[Int(firm)] = parent }
+      parent_json = parent.map(it => json.quote(next.companies[Int(it)].id)) else "null"
+      reply =
+        boss.patch("/companies/{next.companies[Int(firm)].id}", "\{\"parent\":{parent_json}\}")
+      if parent is some(above) and next.is_under(above, firm) {
+        expect reply.status() == 409 and reply.text_at("error") == "parent_loop"
+        return
+      }
+
+      next.companies[Int(firm)].parent = parent
+      @change_accounts(boss, next, reply, 200)
+    }
+    :describe(firm, place, scale) => {
+      next.companies[Int(firm)] = Company { ..next.companies[Int(firm)], place, scale }
+      body = json.object().put("location", place.code).put("employees", scale.employees).finish()
+      @change_accounts(
+        boss,
+        next,
+        boss.patch("/companies/{next.companies[Int(firm)].id}", body),
+        200,
+      )
     }
     :open(firm, rep) => {
-      (owner, rule) = @owner(firm)
-      covers = listed(boss).any(
-        it => it.host == rep.name
-          and it.host_role.ends_with("deputy")
-          and @head(@promise(it.id).0) == @head(firm)
-      )
-      is_allowed = rep == owner or (rule != "open_deal" and not covers)
-      reply = open_deal(boss, @ids[Int(firm)], rep.name)
-      expect reply.status() == if is_allowed { 201 } else { 409 }
-      if is_allowed { @deals.push((reply.text_at("id"), firm, rep)) }
+      (owner, rule) = next.ownership(firm)
+      reply = open_deal(boss, next.companies[Int(firm)].id, rep.name)
+      if rep != owner and rule.contains("open_deal") {
+        expect reply.status() == 409 and reply.text_at("error") == "deal_conflict"
+        return
+      }
+
+      id = if reply.status() == 201 { reply.text_at("id") } else { "refused" }
+      next.deals.push(Deal { id, firm, rep, opened_in_step: @step_count })
+      @change_accounts(boss, next, reply, 201)
     }
-    :close_oldest => if not @deals.is_empty() {
-      expect boss.post("/deals/{@deals.remove(0).0}/close", "").status() == 200
+    :close(pick) => if not next.deals.is_empty() {
+      deal = next.deals.remove(pick % next.deals.size)
+      @change_accounts(boss, next, close_deal(boss, deal.id), 200)
     }
     :leave(rep) => expect add_absence(boss, rep.name, "03-01T00:00", "03-15T00:00").status() == 201
     :reschedule_flagged => if listed(boss).first_where(it => it.status == "needs_rescheduling")
@@ -97,18 +116,17 @@ fn Model.perform(edit self, boss: TestClient, step: Step) {
       start = time_at(offered, "times.0")
       body = json.object().put("host", offered.text_at("host")).put("start", start).finish()
       expect boss.post("/meetings/{flagged.id}/reschedule", body).text_at("status") == "booked"
-      @promises[flagged.id] = (@promise(flagged.id).0, start)
+      @promises[flagged.id] = Promise { ..@promise(flagged.id), start }
     }
   }
 }
 
-fn Model.promise(self, id: Str) -> (Firm, Moment) {
+fn Model.promise(self, id: Str) -> Promise {
   @promises.get(id) else panic("nobody booked that meeting")
 }
 
 data ListedSlot { start: Moment }
-data ListedRule { kind: Text }
-data ListedOwner { owner: Text, rule: ListedRule }
+data ListedOwner { owner: Text, rule: json.RawJson }
 
 data Listed is Json {
   id: Text,
@@ -127,16 +145,24 @@ fn listed(boss: TestClient) -> List<Listed> {
 fn Model.compare(self, all: [Listed]) {
   expect all.size == @promises.size
   for meeting in all {
-    (firm, start) = @promise(meeting.id)
-    (owner, rule) = @owner(firm)
+    Promise { firm, start, .. } = @promise(meeting.id)
+    (owner, rule) = @accounts.ownership(firm)
     expect meeting.slot.start == start
-    expect meeting.ownership.owner == owner.name and meeting.ownership.rule.kind == rule
+    expect meeting.ownership.owner == owner.name and meeting.ownership.rule.text() == rule
     expect meeting.host == owner.name
       or meeting.host_role == "deputy"
       or meeting.status == "needs_rescheduling"
     expect all.count(it => it.host == meeting.host and start - 30m < it.slot.start < start + 30m)
       == 1
   }
+}
+
+const first_plan = Plan {
+  territories: [
+    Territory { rep: :ann, places: [:germany], least: :small, most: none },
+    Territory { rep: :bo, places: [:usa, :germany], least: none, most: :medium },
+  ],
+  fallback: :cy,
 }
 
 type History = List<Step> where it.size <= 40
@@ -147,7 +173,17 @@ test "in any history, meetings keep their times and have their rightful owners" 
   with_server(() => {
     (boss, _) = open_office()
     for (rep, deputy) in [("ann", "bo"), ("bo", "cy")] { _ = put_rep(boss, rep, deputy: deputy) }
-    var model = Model { ids: Firm.all.map(firm => add_company(boss, firm.name, firm.country)) }
+    var companies = List<Company>()
+    for index, place in [Place.germany, :california, :canada, :germany] {
+      companies.push(Company {
+        id: add_company(boss, Firm.all[index].name, place.code),
+        place,
+        scale: :medium,
+      })
+    }
+
+    var model = Model { accounts: Accounts { plan: first_plan, companies } }
+    model.perform(boss, :redraw(first_plan))
     for firm in Firm.all { model.perform(boss, :book(firm)) }
     for step in history {
       model.perform(boss, step)
