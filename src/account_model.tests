@@ -57,10 +57,13 @@ pub fn Accounts.is_under(self, firm: Firm, top: Firm) -> Bool {
   firm == top or (@companies[Int(firm)].parent is some(parent) and @is_under(parent, top))
 }
 
+pub fn Accounts.head(self, firm: Firm) -> Firm {
+  @head(@companies[Int(firm)].parent else return firm)
+}
+
 // Returns the owner, and the rule as the API shows it.
 pub fn Accounts.ownership(self, firm: Firm) -> (Person, Text) {
-  head = Firm.all.first_where(it => @is_under(firm, it) and @companies[Int(it)].parent is none)
-    else panic("a family has a head")
+  head = @head(firm)
   if @deals.first_where(it => @is_under(it.firm, head)) is some(deal) {
     rule = json.object().put("kind", "open_deal").put("deal", deal.id)
     return (deal.rep, rule.put("company", @companies[Int(deal.firm)].id).finish())

@@ -1,159 +1,274 @@
-// Runs generated histories against the server, beside a plain model of who owns what and which
-// times were promised.
+// Runs generated histories against the server, beside plain models of the accounts and meetings.
 import json { Json }
 import server/scenarios { Reply, TestClient }
 import ./account_model { Accounts, Company, Deal, Firm, Person, Place, Plan, Scale, Territory }
+import ./meeting_model { Diary, Promise, Period }
+import ./samples { at }
 import ./scenes {
-  add_absence, add_company, ask, close_deal, open_deal, open_office, prospect, put_rep, time_at,
-  with_server,
+  add_company, close_deal, open_deal, open_office, prospect, put_rep, time_at, with_server,
 }
 
-type Pick = Int where 0 <= it <= 7
+type Pick = Int where 0 <= it <= 11
+
+table Span  | length: Duration {
+  quarter   | 15m
+  hour      | 1h
+  day       | 24h
+  fortnight | 336h
+}
+
+type Wait = Span where it != :fortnight
+type Quarters = Int where 1 <= it <= 4
 
 type Step =
-  | book(Firm)
+  | book(Firm, Quarters, Wait)
   | redraw(Plan)
   | adopt(Firm, Firm?)
   | describe(Firm, Place, Scale)
   | open(Firm, Person)
   | close(Pick)
-  | leave(Person)
+  | leave(Person, Span)
+  | come_back(Pick)
+  | reschedule(Pick)
   | reschedule_flagged
+  | cancel(Pick)
+  | wait(Wait)
 
-data Promise { firm: Firm, start: Moment, booked_in_step: Int }
+type Model { boss: TestClient, accounts: Accounts, diary: Diary, step_count: Int = 0 }
 
-type Model { accounts: Accounts, promises: Map<Text, Promise> = Map(), step_count: Int = 0 }
+fn Model.perform(edit self, step: Step) {
+  @step_count += 1
+  match step {
+    :book(firm, quarters, lead) => @book(firm, 15 * quarters, @diary.now + lead.length)
+    :redraw(plan) => @redraw(plan)
+    :adopt(firm, parent) =>
+      @edit_company(firm, Company { ..@accounts.companies[Int(firm)], parent })
+    :describe(firm, place, scale) =>
+      @edit_company(firm, Company { ..@accounts.companies[Int(firm)], place, scale })
+    :open(firm, rep) => @open(firm, rep)
+    :close(pick) => if not @accounts.deals.is_empty() {
+      var next = copy @accounts
+      deal = next.deals.remove(pick % next.deals.size)
+      @change_accounts(deal.firm, next, close_deal(@boss, deal.id), 200)
+    }
+    :leave(rep, span) => {
+      (start, end) = (@diary.now, @diary.now + span.length)
+      reply = @boss.post(
+        "/reps/{rep.name}/absences",
+        json.object().put("start", start).put("end", end).finish(),
+      )
+      @diary.absences.push((reply.text_at("id"), rep, Period { start, end }))
+    }
+    :come_back(pick) => if not @diary.absences.is_empty() {
+      (id, rep, _) = @diary.absences.remove(pick % @diary.absences.size)
+      expect @boss.delete("/reps/{rep.name}/absences/{id}").status() == 204
+    }
+    :reschedule(pick) => @reschedule(pick % @diary.meetings.size)
+    :reschedule_flagged => {
+      flagged = @diary.meetings.find_where(it => @diary.status(it) == "needs_rescheduling")
+      if flagged is some(index) { @reschedule(index) }
+    }
+    :cancel(pick) => @cancel(pick % @diary.meetings.size)
+    :wait(span) => {
+      scenarios.wait(span.length, jumps: 1)
+      @diary.now += span.length
+    }
+  }
+}
 
-// Returns whether someone would gain a firm that they covered, thanks to deals opened since.
-fn Model.is_takeover(self, boss: TestClient, next: Accounts) -> Bool {
-  listed(boss).any(meeting => {
-    Promise { firm, booked_in_step, .. } = @promise(meeting.id)
-    fair =
-      next.deals.filter(it => it.rep.name != meeting.host or it.opened_in_step < booked_in_step)
-    meeting.host_role.ends_with("deputy")
-      and next.owner(firm).name == meeting.host
-      and @accounts.owner(firm).name != meeting.host
-      and Accounts { ..next, deals: fair }.owner(firm).name != meeting.host
-  })
+fn Model.book(edit self, firm: Firm, minutes: Int, from: Moment) {
+  wish = json.object()
+    .put("prospect", prospect(firm.name, "US"))
+    .put("minutes", minutes)
+    .put("from", from)
+  offered = @boss.post("/offers", wish.finish())
+  (host, start) = (person_at(offered, "offer.host"), time_at(offered, "offer.times.0"))
+  (owner, rule) = @accounts.ownership(firm)
+  expect person_at(offered, "ownership.owner") == owner
+    and offered.json_at("ownership.rule") == rule
+
+  body = wish.put("contact", "Kim").put("host", host.name).put("start", start).finish()
+  meeting = Promise {
+    id: @boss.post("/meetings", body).text_at("id"),
+    firm,
+    booked_in_step: @step_count,
+    period: Period { start, end: start + 1m * minutes },
+    owner,
+    rule,
+    host,
+    is_cover: host != owner,
+  }
+
+  expect @diary.can_host(host, meeting)
+  @diary.meetings.push(meeting)
+}
+
+fn Model.reschedule(edit self, index: Int) {
+  was = @diary.meetings[index]
+  offered = @boss.get("/meetings/{was.id}/offer")
+  expect offered.status() == if @diary.is_upcoming(was) { 200 } else { 409 }
+  if offered.status() != 200 { return }
+
+  (host, start) = (person_at(offered, "host"), time_at(offered, "times.0"))
+  body = json.object().put("host", host.name).put("start", start).finish()
+  expect @boss.post("/meetings/{was.id}/reschedule", body).text_at("status") == "booked"
+  @diary.meetings[index] = Promise {
+    ..was,
+    period: Period { start, end: start + (was.period.end - was.period.start) },
+    host,
+    is_cover: host != was.owner,
+    is_marked: false,
+    earlier_starts: was.earlier_starts + [was.period.start],
+  }
+
+  expect @diary.can_host(host, @diary.meetings[index])
+}
+
+fn Model.cancel(edit self, index: Int) {
+  is_upcoming = @diary.is_upcoming(@diary.meetings[index])
+  reply = @boss.post("/meetings/{@diary.meetings[index].id}/cancel", "")
+  expect reply.status() == if is_upcoming { 200 } else { 409 }
+  if is_upcoming { @diary.meetings[index].is_canceled = true }
+}
+
+fn Model.edit_company(edit self, firm: Firm, company: Company) {
+  parent = company.parent.map(it => json.quote(@accounts.companies[Int(it)].id)) else "null"
+  fields = "\"location\":\"{company.place.code}\",\"employees\":{company.scale.employees}"
+  reply = @boss.patch("/companies/{company.id}", "\{{fields},\"parent\":{parent}\}")
+  if company.parent is some(above) and @accounts.is_under(above, firm) {
+    expect reply.status() == 409 and reply.text_at("error") == "parent_loop"
+    return
+  }
+
+  var next = copy @accounts
+  next.companies[Int(firm)] = company
+  @change_accounts(firm, next, reply, 200)
+}
+
+fn Model.open(edit self, firm: Firm, rep: Person) {
+  (owner, rule) = @accounts.ownership(firm)
+  reply = open_deal(@boss, @accounts.companies[Int(firm)].id, rep.name)
+  if rep != owner and rule.contains("open_deal") {
+    expect reply.status() == 409 and reply.text_at("error") == "deal_conflict"
+    return
+  }
+
+  var next = copy @accounts
+  id = if reply.status() == 201 { reply.text_at("id") } else { "refused" }
+  next.deals.push(Deal { id, firm, rep, opened_in_step: @step_count })
+  @change_accounts(firm, next, reply, 201)
 }
 
 // Expects the reply to a change that would lead to `next`, which only a takeover may stop.
-fn Model.change_accounts(edit self, boss: TestClient, next: Accounts, reply: Reply, status: Int) {
-  if @is_takeover(boss, next) {
+fn Model.change_accounts(edit self, firm: Firm, next: Accounts, reply: Reply, status: Int) {
+  if @diary.is_takeover(@accounts, next) {
     expect reply.status() == 409 and reply.text_at("error") == "deputy_cannot_own"
     return
   }
 
   expect reply.status() == status
+  relatives = Firm.all.filter(
+    it => @accounts.head(it) == @accounts.head(firm) or next.head(it) == next.head(firm)
+  )
+  @hand_over(next, relatives)
+}
+
+fn Model.hand_over(edit self, next: Accounts, firms: [Firm]) {
+  @diary.hand_over(next, firms, Map.of(listed(@boss), it => (it.id, it.host)))
   @accounts = next
 }
 
-fn Model.perform(edit self, boss: TestClient, step: Step) {
-  @step_count += 1
-  var next = copy @accounts
-  match step {
-    :book(firm) => {
-      offered = ask(boss, prospect(firm.name, "US"))
-      start = time_at(offered, "offer.times.0")
-      body = json.object()
-        .put("prospect", prospect(firm.name, "US"))
-        .put("contact", "Kim")
-        .put("host", offered.text_at("offer.host"))
-        .put("start", start)
-      @promises[boss.post("/meetings", body.finish()).text_at("id")] = Promise {
-        firm,
-        start,
-        booked_in_step: @step_count,
-      }
-    }
-    :redraw(plan) => {
-      shown = boss.post("/territories/preview", plan.json())
-      expect shown.status() == 200 and boss.put("/territories", plan.json()).body == shown.body
-      @accounts.plan = plan
-    }
-    :adopt(firm, parent) => {
-      parent_json = parent.map(it => json.quote(next.companies[Int(it)].id)) else "null"
-      reply =
-        boss.patch("/companies/{next.companies[Int(firm)].id}", "\{\"parent\":{parent_json}\}")
-      if parent is some(above) and next.is_under(above, firm) {
-        expect reply.status() == 409 and reply.text_at("error") == "parent_loop"
-        return
-      }
+// Compares the preview's three lists with the meetings as they're read before and after the change.
+fn Model.redraw(edit self, plan: Plan) {
+  before = listed(@boss)
+  shown = @boss.post("/territories/preview", plan.json())
+  expect shown.status() == 200 and listed(@boss) == before
+  expect @boss.put("/territories", plan.json()).body == shown.body
+  @hand_over(Accounts { ..@accounts, plan }, Firm.all)
 
-      next.companies[Int(firm)].parent = parent
-      @change_accounts(boss, next, reply, 200)
+  var happened = Report {}
+  for index, after in listed(@boss) {
+    if not @diary.is_upcoming(@diary.meetings[index]) { continue }
+    was = before[index]
+    effect = Effect {
+      meeting: was.id,
+      company: was.company,
+      slot: was.slot,
+      before: was.assignment(),
+      after: after.assignment(),
     }
-    :describe(firm, place, scale) => {
-      next.companies[Int(firm)] = Company { ..next.companies[Int(firm)], place, scale }
-      body = json.object().put("location", place.code).put("employees", scale.employees).finish()
-      @change_accounts(
-        boss,
-        next,
-        boss.patch("/companies/{next.companies[Int(firm)].id}", body),
-        200,
-      )
-    }
-    :open(firm, rep) => {
-      (owner, rule) = next.ownership(firm)
-      reply = open_deal(boss, next.companies[Int(firm)].id, rep.name)
-      if rep != owner and rule.contains("open_deal") {
-        expect reply.status() == 409 and reply.text_at("error") == "deal_conflict"
-        return
-      }
 
-      id = if reply.status() == 201 { reply.text_at("id") } else { "refused" }
-      next.deals.push(Deal { id, firm, rep, opened_in_step: @step_count })
-      @change_accounts(boss, next, reply, 201)
-    }
-    :close(pick) => if not next.deals.is_empty() {
-      deal = next.deals.remove(pick % next.deals.size)
-      @change_accounts(boss, next, close_deal(boss, deal.id), 200)
-    }
-    :leave(rep) => expect add_absence(boss, rep.name, "03-01T00:00", "03-15T00:00").status() == 201
-    :reschedule_flagged => if listed(boss).first_where(it => it.status == "needs_rescheduling")
-        is some(flagged) {
-      offered = boss.get("/meetings/{flagged.id}/offer")
-      start = time_at(offered, "times.0")
-      body = json.object().put("host", offered.text_at("host")).put("start", start).finish()
-      expect boss.post("/meetings/{flagged.id}/reschedule", body).text_at("status") == "booked"
-      @promises[flagged.id] = Promise { ..@promise(flagged.id), start }
+    if after.status == "needs_rescheduling" {
+      happened.needs_rescheduling.push(effect)
+    } else if (after.host, after.ownership.owner) == (was.host, was.ownership.owner) {
+      happened.stay.push(effect)
+    } else {
+      happened.move.push(effect)
     }
   }
+
+  expect json.try_decode<Report>(shown.body) == happened
 }
 
-fn Model.promise(self, id: Str) -> Promise {
-  @promises.get(id) else panic("nobody booked that meeting")
-}
-
-data ListedSlot { start: Moment }
+data ListedSlot { start: Moment, minutes: Int }
 data ListedOwner { owner: Text, rule: json.RawJson }
+data ListedRecord { previous: ListedSlot }
+data Assignment { ownership: ListedOwner, host: Text, host_role: Text }
+
+data Effect {
+  meeting: Text,
+  company: Text,
+  slot: ListedSlot,
+  before: Assignment,
+  after: Assignment,
+}
+
+data Report is Json {
+  stay: List<Effect> = [],
+  move: List<Effect> = [],
+  needs_rescheduling: List<Effect> = [],
+}
 
 data Listed is Json {
   id: Text,
+  company: Text,
   status: Text,
   slot: ListedSlot,
   ownership: ListedOwner,
   host: Text,
   host_role: Text,
+  reschedulings: List<ListedRecord>,
 }
 
+fn Listed.assignment(self) -> Assignment {
+  Assignment { ownership: @ownership, host: @host, host_role: @host_role }
+}
+
+// Returns every meeting, in the order of booking.
 fn listed(boss: TestClient) -> List<Listed> {
-  json.try_decode<List<Listed>>(boss.get("/meetings?limit=200").json_at("items"))
-    else panic("those are meetings")
+  items = boss.get("/meetings?limit=200&from=2027-01-01T00:00:00Z").json_at("items")
+  (json.try_decode<List<Listed>>(items) else panic("those are meetings")).sorted_by(it => it.id[..])
 }
 
-fn Model.compare(self, all: [Listed]) {
-  expect all.size == @promises.size
-  for meeting in all {
-    Promise { firm, start, .. } = @promise(meeting.id)
-    (owner, rule) = @accounts.ownership(firm)
-    expect meeting.slot.start == start
-    expect meeting.ownership.owner == owner.name and meeting.ownership.rule.text() == rule
-    expect meeting.host == owner.name
-      or meeting.host_role == "deputy"
-      or meeting.status == "needs_rescheduling"
-    expect all.count(it => it.host == meeting.host and start - 30m < it.slot.start < start + 30m)
-      == 1
+fn person_at(reply: Reply, path: Str) -> Person {
+  Person.from_name(reply.text_at(path)) else panic("that's a person")
+}
+
+fn Model.compare(self) {
+  all = listed(@boss)
+  expect all.map(it => it.id) == @diary.meetings.map(it => it.id)
+  for index, saved in all {
+    meeting = @diary.meetings[index]
+    expect Period { start: saved.slot.start, end: saved.slot.start + 1m * saved.slot.minutes }
+      == meeting.period
+    expect saved.reschedulings.map(it => it.previous.start) == meeting.earlier_starts
+    expect saved.ownership.owner == meeting.owner.name
+      and saved.ownership.rule.text() == meeting.rule
+    expect saved.host == meeting.host.name and saved.host_role == meeting.host_role()
+    expect saved.status == @diary.status(meeting)
+    if @diary.is_upcoming(meeting) {
+      expect (meeting.owner, meeting.rule) == @accounts.ownership(meeting.firm)
+    }
   }
 }
 
@@ -167,12 +282,15 @@ const first_plan = Plan {
 
 type History = List<Step> where it.size <= 40
 
-test "in any history, meetings keep their times and have their rightful owners" (history: History)
-    with scenarios {
+test "in any history, meetings keep their times and have their rightful owners" (
+  history: History,
+  away_at_first: Person?,
+) with scenarios {
   set_time_limit(5m)
   with_server(() => {
     (boss, _) = open_office()
-    for (rep, deputy) in [("ann", "bo"), ("bo", "cy")] { _ = put_rep(boss, rep, deputy: deputy) }
+    _ = put_rep(boss, "ann", deputy: "bo")
+    _ = put_rep(boss, "bo", deputy: "cy", max_wait_days: 0)
     var companies = List<Company>()
     for index, place in [Place.germany, :california, :canada, :germany] {
       companies.push(Company {
@@ -182,12 +300,18 @@ test "in any history, meetings keep their times and have their rightful owners" 
       })
     }
 
-    var model = Model { accounts: Accounts { plan: first_plan, companies } }
-    model.perform(boss, :redraw(first_plan))
-    for firm in Firm.all { model.perform(boss, :book(firm)) }
+    var model = Model {
+      boss,
+      accounts: Accounts { plan: first_plan, companies },
+      diary: Diary { now: at("03-01T09:00") },
+    }
+
+    model.perform(:redraw(first_plan))
+    if away_at_first is some(rep) { model.perform(:leave(rep, :fortnight)) }
+    for firm in Firm.all { model.perform(:book(firm, 2, :day)) }
     for step in history {
-      model.perform(boss, step)
-      model.compare(listed(boss))
+      model.perform(step)
+      model.compare()
     }
   })
 }
