@@ -105,6 +105,26 @@ test "a booking that races a territory change is refused or handed over" with sc
   })
 }
 
+test "of a deputy's cover and a deal for them at once, only one succeeds" with scenarios {
+  with_server(() => {
+    (boss, sam) = open_office()
+    _ = put_rep(boss, "ann", deputy: "cy")
+    _ = add_absence(sam, "ann", "03-01T00:00", "04-01T00:00")
+    acme = add_company(boss, "Acme", "DE")
+    replies = simulate(only: [], () => tasks.map_index(2, i => {
+      if i == 0 {
+        book_at(sam, prospect("Acme", "DE"), "cy", "03-02T10:00")
+      } else {
+        open_deal(boss, acme, "cy")
+      }
+    }))
+
+    // If the deal came first, Cy was booked as the owner and covers nothing.
+    outcome = "{replies[0].text_at("host_role")} {replies[1].status()} {scenes.owner_of(sam, acme)}"
+    expect outcome == "deputy 409 ann" or outcome == "owner 201 cy"
+  })
+}
+
 fn book_once(user: TestClient) -> Reply {
   book_at(user.with_header("idempotency-key", "k"), prospect("Zeta", "FR"), "bo", "03-03T10:00")
 }

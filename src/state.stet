@@ -3,7 +3,7 @@ import server/saved_state { Tx }
 import server/store
 import ./calendar { Absence }
 import ./companies { Companies }
-import ./deals { Deals }
+import ./deals { Deal, Deals }
 import ./deputies
 import ./meetings { Meeting, Meetings, Rescheduling }
 import ./ownership
@@ -79,6 +79,18 @@ pub State is saved_state.Stored {
       are_marks_kept,
     )
     proved require kept_marks
+
+    // A deal that was reopened or reassigned would keep its age, and so outrank later ones.
+    are_records_kept = after.reps.all_changes(before.reps, (_, _, now) => now is not none)
+      and after.companies.all_changes(before.companies, (_, _, now) => now is not none)
+      and after.deals.all_changes(before.deals, (_, was, now) => {
+        deal = now else return false
+        was is none or was == Deal { ..deal, closed_at: none }
+      })
+
+    kept_records =
+      tx.keeps_rule("representatives and companies stay, and a deal only closes", are_records_kept)
+    proved require kept_records
 
     is_history_kept = after.meetings.all_old_rows(before.meetings, it => it.is_upcoming(tx.now))
     tx.guard_rule("a past or canceled meeting never changes", is_history_kept)

@@ -1,7 +1,6 @@
 // These tests break each rule in `State.rules` on purpose. The routes never do, so nothing else
 // would notice if a rule were weakened or removed.
 import ./companies { Company }
-import ./deals { Deal }
 import ./meetings { HostRole, Meeting }
 import ./ownership { Ownership }
 import ./samples { at, slot_at }
@@ -155,6 +154,33 @@ test "a past or canceled meeting never changes" {
   broken =
     broken_rule(now: "03-02T10:00", state => edit_meeting(edit state, it => { it.contact = "Lee" }))
   expect broken == "a past or canceled meeting never changes"
+
+  var canceled = office()
+  edit_meeting(edit canceled, it => { it.canceled_by = "user" })
+  expect broken_rule_from(canceled, state => edit_meeting(edit state, it => {
+    it.canceled_by = none
+  })) == broken
+}
+
+test "representatives and companies stay, and a deal only closes" {
+  rule = "representatives and companies stay, and a deal only closes"
+  var before = office()
+  before.reps.put("di", some_rep)
+  closed = Deal { ..deal_with("zeta"), closed_at: Moment.epoch() }
+  before.deals.put("d0", closed)
+  expect broken_rule_from(before, state => state.deals.put("d1", closed)) == ""
+  expect broken_rule_from(before, state => state.deals.put("d0", deal_with("zeta"))) == rule
+  expect broken_rule_from(before, state => state.deals.put("d1", deal_with("acme"))) == rule
+  expect broken_rule_from(before, state => state.deals.remove("d1")) == rule
+  expect broken_rule_from(before, state => state.reps.remove("di")) == rule
+}
+
+test "the store refuses a meeting that overlaps another of its host's" {
+  state = office()
+  meeting = state.meetings.get("m") else panic("the office has a meeting")
+  (start, overlaps) = each(("09:00", false), ("09:15", true), ("10:45", true), ("11:00", false))
+  expect state.meetings.has_conflict("n", Meeting { ..meeting, slot: slot_at("03-02T{start}") })
+    == overlaps
 }
 
 test "every upcoming meeting has its rightful owner and rule" {

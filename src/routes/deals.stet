@@ -41,6 +41,7 @@ fn open(caller: Staff<Text>, request: Request, new: NewDeal) -> Response {
   database.write(request, caller, (state, tx) => {
     _ = error.check_field("company", state.companies.get(new.company), "must be a company's id")
     id = tx.new_id()
+    if state.deals.has(id) { panic("a new id is unused") }
     deal = Deal {
       company: new.company,
       title: new.title,
