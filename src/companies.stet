@@ -58,6 +58,11 @@ pub fn lineage(companies: Companies, id: Str) -> List<Text> {
   line
 }
 
+pub fn head_of(companies: Companies, id: Str) -> Text {
+  line = lineage(companies, id)
+  line[line.size - 1]
+}
+
 // `members` includes the head, which is the one company in the family that has no parent.
 pub data Family { head: Text, members: List<Text> }
 
@@ -102,4 +107,9 @@ proof fn has_descendants(companies: Companies, line: [Text], members: [Text]) {
   claim members.has(line[0])
 
   if line.size > 1 { has_descendants(companies, line[1..], members) }
+}
+
+// Returns each of these companies' families once.
+pub fn families_of(companies: Companies, ids: [Text]) -> List<Family> {
+  Set.of(ids.map(id => head_of(companies, id))).keys().map(head => family_of(companies, head))
 }

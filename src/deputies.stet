@@ -6,9 +6,9 @@ import ./companies { Family }
 import ./ownership { Account, Ownership }
 import ./state { State }
 
-// Call this in any change that may let another deal hold these companies' families.
-pub fn refuse_takeover(before: State, after: State, company_ids: [Text]) {
-  if is_takeover(before, after, company_ids) {
+// Call this in any change that may let another deal hold this family.
+pub fn refuse_takeover(before: State, after: State, family: Family) {
+  if is_taken_over(before, after, family) {
     fail error.conflict(
       "a deputy's deal would win them an account that they covered, so that deal can't be open",
       code: "deputy_cannot_own",
@@ -16,21 +16,9 @@ pub fn refuse_takeover(before: State, after: State, company_ids: [Text]) {
   }
 }
 
-// Returns whether a change lets a deputy's deal win a company that they had covered, in any of
-// these companies' families.
-pub fn is_takeover(before: State, after: State, company_ids: [Text]) -> Bool {
-  var seen = Set<Text>()
-  for id in company_ids {
-    if seen.has(id) { continue }
-    family = companies.family_of(after.companies, id)
-    if is_taken_over(before, after, family) { return true }
-    seen.extend(family.members)
-  }
-
-  false
-}
-
-fn is_taken_over(before: State, after: State, family: Family) -> Bool {
+// Returns whether a change lets a deputy's deal win a company that they had covered. `family` is as
+// it stands after the change.
+pub fn is_taken_over(before: State, after: State, family: Family) -> Bool {
   plan = after.plan() else return false
   account = ownership.account_of(after, family)
   Ownership { owner, rule } = ownership.decide(plan, account, is_head: true)

@@ -2,7 +2,7 @@
 import server/saved_state { Tx }
 import server/store
 import ./calendar { Absence }
-import ./companies { Companies }
+import ./companies { Companies, Family }
 import ./deals { Deal, Deals }
 import ./deputies
 import ./meetings { Meeting, Meetings, Rescheduling }
@@ -95,10 +95,10 @@ pub State is saved_state.Stored {
     is_history_kept = after.meetings.all_old_rows(before.meetings, it => it.is_upcoming(tx.now))
     tx.guard_rule("a past or canceled meeting never changes", is_history_kept)
 
-    affected = companies_at_stake(before, after)
+    affected = families_at_stake(before, after)
     tx.guard_rule(
       "a deputy never acquires an account by a deal opened after covering",
-      not deputies.is_takeover(before, after, affected),
+      not affected.any(family => deputies.is_taken_over(before, after, family)),
     )
 
     tx.guard_rule(
@@ -129,30 +129,27 @@ fn are_rightfully_owned(state: State, ids: [Text], now: Moment) -> Bool {
 }
 
 // Returns the meetings that a change edits, or whose rightful owner it could affect.
-fn meetings_at_stake(before: State, after: State, company_ids: [Text], now: Moment) -> List<Text> {
+fn meetings_at_stake(before: State, after: State, families: [Family], now: Moment) -> List<Text> {
   var ids = Set.of(changed_keys(before.meetings, after.meetings))
   if not after.plans.all_changes(before.plans, (_, _, _) => false) {
     ids.extend(meetings.upcoming(after.meetings, now))
   }
 
-  for company in company_ids {
+  for company in families.flat_map(it => it.members) {
     ids.extend(meetings.upcoming_with(after.meetings, company, now))
   }
 
   ids.keys()
 }
 
-// Returns the companies whose owner could be affected by what a change does to companies and deals.
-fn companies_at_stake(before: State, after: State) -> List<Text> {
+// Returns the families whose owner could be affected by what a change does to companies and deals,
+// including what's left of any that a company has left.
+fn families_at_stake(before: State, after: State) -> List<Family> {
   edited = changed_keys(before.companies, after.companies).filter(id => before.companies.has(id))
-  deal_ids = changed_keys(before.deals, after.deals)
-  relatives(before, edited, deal_ids).union(relatives(after, edited, deal_ids)).keys()
-}
-
-// Returns every member of the families that these companies and deals are in.
-fn relatives(state: State, company_ids: [Text], deal_ids: [Text]) -> Set<Text> {
-  named = state.deals.get_all(deal_ids).map(((_, deal)) => deal.company) + company_ids
-  Set.of(named.flat_map(id => companies.family_of(state.companies, id).members))
+  old_heads = edited.map(id => companies.head_of(before.companies, id))
+  changed_deals = after.deals.get_all(changed_keys(before.deals, after.deals))
+  dealt_with = changed_deals.map(((_, deal)) => deal.company)
+  companies.families_of(after.companies, edited + old_heads + dealt_with)
 }
 
 fn changed_keys<V: Copy + Owned + Equal, By: store.Indexes<Text, V>>(

@@ -199,6 +199,18 @@ test "every upcoming meeting has its rightful owner and rule" {
   expect broken == rule
 }
 
+test "the family that a company leaves is checked too" {
+  var held = office()
+  held.deals.put("d2", deal_with("lyon"))
+  by_deal = ownership.required(held, "acme")
+  edit_meeting(edit held, it => { it = Meeting { ..it, ownership: by_deal, host: "bo" } })
+  broken = broken_rule_from(held, state => {
+    _ = state.companies.update("lyon", it => { it.parent = none })
+  })
+
+  expect broken == "every upcoming meeting has its rightful owner and rule"
+}
+
 test "a deputy never acquires an account by a deal opened after covering" {
   rule = "a deputy never acquires an account by a deal opened after covering"
   var covered = office()

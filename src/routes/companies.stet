@@ -71,13 +71,12 @@ fn change(caller: Staff<Text>, request: Request, id: Str, patch: http.Patch<Comp
     // allow(mass-assignment): a manager may change every field of a company.
     company = patch.applied_to(error.found(state.companies.get(id)))
     before = copy state
-    old_family = companies.family_of(state.companies, id)
     save(edit state, id, company)
 
     // A company that changes families takes its deals along, which may affect both.
-    deputies.refuse_takeover(before, state, [id, old_family.head])
-    new_family = companies.family_of(state.companies, id)
-    handover.update_meetings(edit state, old_family.members + new_family.members, tx.now)
+    families = companies.families_of(state.companies, [id, companies.head_of(before.companies, id)])
+    for family in families { deputies.refuse_takeover(before, state, family) }
+    handover.update_meetings(edit state, families.flat_map(it => it.members), tx.now)
     http.json_of(200, view(id, company))
   })
 }

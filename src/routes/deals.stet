@@ -84,7 +84,7 @@ fn close(caller: Staff<Text>, request: Request, id: Str) -> Response {
 fn save(edit state: State, id: Str, deal: Deal, now: Moment) {
   before = copy state
   state.deals.put(id, deal)
-  deputies.refuse_takeover(before, state, [deal.company])
   family = companies.family_of(state.companies, deal.company)
+  deputies.refuse_takeover(before, state, family)
   handover.update_meetings(edit state, family.members, now)
 }
