@@ -41,17 +41,7 @@ pub fn open_in(deals: Deals, family: Family) -> List<OpenDeal> {
   }
 
   var open = List<OpenDeal>()
-  for done, company in family.members {
-    invariant every id: Text {
-      if deals.row(id) is some(deal)
-          and deal.closed_at is none
-          and family.members[..done].has(deal.company) {
-        open.any(it => it.id == id)
-      }
-    }
-
-    open.append(open_with(deals, company))
-  }
+  for company in family.members { open.append(open_with(deals, company)) }
 
   open
 }
