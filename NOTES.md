@@ -25,10 +25,11 @@ SPEC.md is a brief, so these were decided without the owner.
 2. All upcoming meetings with branches of one customer have the same owner, the rightful one.
 3. A deputy who covers a meeting never acquires the account.
 4. A territory change never alters a time promised to a customer. Only rescheduling that meeting
-   does, and it leaves a record.
+   does, and it leaves a record that's never erased.
 5. Nobody is booked for two meetings at once, or offered while away or outside their hours.
 6. A preview changes nothing, and shows just what applying the change would do.
 7. Only managers change what decides an account's owner.
+8. A meeting whose new owner can't attend stays marked until its owner hosts it or it's rescheduled.
 
 ## Other rules
 - One server is for one sales team, and every user sees all of its data. Representatives aren't users.
@@ -52,7 +53,9 @@ SPEC.md is a brief, so these were decided without the owner.
 - A meeting that waits for its new owner is tried again at each later handover of its family. It can
   also be rescheduled to its own time, once the owner is free then.
 - While a family has an open deal, a new one has to be for its owner. A closed deal holds nothing.
-- A meeting is past from the moment that it starts.
+- A meeting is past from the moment that it starts. One that missed a handover because the clock was
+  fast keeps its old owner until it's rescheduled, or its family's next handover.
+- A meeting no longer counts as a deputy's cover once it's canceled or its owner hosts it.
 - Representatives, companies, deals and meetings are never deleted. When a representative leaves,
   close their deals, and take them out of the plan and out of anyone's `deputy`.
 - The quotas are 10,000 upcoming meetings, 100,000 companies, 5,000 representatives, 1,000 absences

@@ -92,22 +92,42 @@ account has a new owner who can't make the promised time. In that second case, i
 `former_owner` or `former_deputy` in place of `owner` or `deputy`. Either way, the time stands until
 someone reschedules it.
 
+Opening a deal, closing one or changing a company's parent gets 409 `deputy_cannot_own` if a deputy's
+later deal would then win them a company that they covered. If that deal is already open, close it first.
+
 ## What's proved, checked and tested
-**Proved**, trusting the store's library:
-- No route removes a meeting, or changes its time without recording the old time and who changed it.
+The proofs trust the libraries for the store and for time zones, and are about calls that return.
+
+**Proved for every route**, and checked on every change too:
+- No meeting is removed or changes its length. Its time changes only with a new record of the old time
+  and who changed it, and earlier records are never erased or rewritten.
 - No change to the territories, a deal or an existing company books, re-times or cancels a meeting.
   So no booking, a deputy's included, changes any of those.
-- Given a family's top company and open deals, the owner and the named rule are those in the table
-  above. Finding the family and its deals, and whether a territory covers a company, are only tested.
-- A search of a calendar finds no time that overlaps an absence or a booked quarter-hour in it.
-  Loading the calendar, working hours, and missing no free time are only tested.
-- The choice of host in a handover keeps the present one, unless the rightful owner was found to be
-  free. Finding that out is only tested.
+- Unless it's rescheduled, a meeting stays with its host or passes to its owner. If it has a new owner
+  who doesn't host it, it's marked until its owner does, or it's rescheduled.
+- No representative, company or deal is removed, and a deal only ever changes by closing.
 
-**Checked on every change**, which isn't saved otherwise: upcoming meetings have their rightful owner
-and rule, nobody hosts two meetings at once, past and canceled meetings don't change, and only
-managers change representatives, territories, deals or existing companies.
+**Proved of the functions that decide.** What the routes pass to them, and show of their answers, is
+only tested.
 
-**Only tested:** the rest, including when a deputy is offered, that a deputy is refused a deal, and
-that a preview matches its change. The tests include generated histories against a plain model, races,
-crashes, and handing over 10,000 meetings on the built server.
+| Proved | Where that stops, and tests take over |
+|-|-|
+| A company's whole family and all of its open deals are found, a territory covers just its locations and sizes, and the owner and rule are those in the table at the top | That the plan is the latest, and that a handover asks for the right owner of each meeting |
+| A search of a calendar gives the earliest times in 366 days that are within working hours and clear of absences and meetings, and skips none | Loading the calendar from the saved hours, absences and meetings |
+| An offer has only its host's free times, and starts with the earliest. It's the deputy's just when the owner can't meet within their `max_wait_days` and the deputy can meet sooner | That it goes on to list all that the search found |
+| A booking or a rescheduling has the chosen time and host and the rightful owner. The host is free, and is the owner or a deputy who may cover then. Any such choice passes the check of host and time | That nothing else refuses a valid booking |
+| A handover gives a meeting to its new owner just when they were found to be free, and an upcoming meeting that's marked has the status `needs_rescheduling` | Finding out who's free, when meetings compete for a time |
+| A territory change does to each meeting just what its reported `before` and `after` say, and changes no other | That every upcoming meeting is reported, in the right one of the three lists, and that a preview gives the same report |
+
+**Checked on every change**, which isn't saved otherwise, but not proved:
+- A deputy doesn't acquire a company that they covered by a deal that was opened afterward.
+- The upcoming meetings that the change could affect have their rightful owner and rule.
+- Nobody hosts two meetings at once, and past and canceled meetings don't change.
+- Only managers change representatives, territories, deals or existing companies.
+
+The first two checks share code with the routes, so generated histories also compare the server with a
+plain model that shares none. The same histories compare each preview with what then happened to the
+meetings, and generated calendars compare offers and bookings with a plain search.
+
+**Only tested:** the rest, including sign-in, matching company names and a preview's fingerprint. The
+tests include races, crashes, and handing over 10,000 meetings on the built server.
