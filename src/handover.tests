@@ -97,3 +97,18 @@ test "a mark outlasts later handovers, until one finds the owner free" with scen
     expect summary(sam, id) == "bo bo owner booked"
   })
 }
+
+test "a meeting that can't pass on doesn't stop two others from being swapped" with scenarios {
+  with_server(() => {
+    (boss, sam) = open_office()
+    ids = [("JP", "cy"), ("DE", "ann"), ("FR", "bo")].map(((location, host)) => {
+      book_at(sam, prospect("Firm {location}", location), host, "03-02T10:00").text_at("id")
+    })
+
+    // Bo can only take Cy's meeting if his own goes to Ann, and then he has to take hers.
+    swapped = plan_json("bo", "ann").replace(`"fallback":"cy"`, `"fallback":"bo"`)
+    expect boss.put("/territories", swapped).status() == 200
+    expect ids.map(id => summary(sam, id))
+      == ["bo cy former_owner needs_rescheduling", "bo bo owner booked", "ann ann owner booked"]
+  })
+}

@@ -22,6 +22,17 @@ test "a meeting that's turned back leaves room for another" {
   expect settle(wanted) == [false, true, false]
 }
 
+test "the room that's left goes to the first meeting that wants it" {
+  wanted = [
+    pass("ann", "bo", "10:30"),
+    pass("cy", "bo", "11:00"),
+    pass("di", "bo", "11:30"),
+    pass("bo", "di", "10:00", false),
+  ]
+
+  expect settle(wanted) == [false, true, false, false]
+}
+
 type Person = ann | bo | cy | di
 type Few = Int where 1 <= it <= 4
 
