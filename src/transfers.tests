@@ -1,3 +1,4 @@
+import random
 import ./samples { slot_at }
 
 fn pass(from: Str, to: Str, start: Str, is_possible: Bool = true) -> Transfer {
@@ -65,5 +66,43 @@ test "nobody ends up booked twice, and a meeting stays only if it can't go" (
     } else {
       expect not transfer.is_possible or hosts_then.has(transfer.to)
     }
+  }
+}
+
+// Whether everyone could attend what they'd be left with.
+fn is_workable(transfers: [Transfer], goes: [Bool]) -> Bool {
+  var placed = List<(Text, Slot)>()
+  for index, Transfer { from, to, slot, is_possible } in transfers {
+    host = if goes[index] { to } else { from }
+    if goes[index] and not is_possible { return false }
+    if placed.any(it => it.0 == host and overlap(it.1, slot)) { return false }
+    placed.push((host, slot))
+  }
+
+  true
+}
+
+// Tries every way to decide the remaining transfers, each going before it stays.
+fn best_outcome(transfers: [Transfer], decided: [Bool]) -> List<Bool>? {
+  if not is_workable(transfers[..decided.size], decided) { return none }
+  if decided.size == transfers.size { return copy decided }
+  best_outcome(transfers, decided + [true]) else best_outcome(transfers, decided + [false])
+}
+
+test "of all workable outcomes, the one that best serves the earliest bookings is chosen" (
+  seed: Int,
+) {
+  var rng = random.new(seed)
+  for _ in 0..20 {
+    var transfers = List<Transfer>()
+    for _ in 0..12 {
+      (from, to) = (Person.all[rng.below(4)].name, Person.all[rng.below(4)].name)
+      slot = Slot { start: slots.start_of(rng.below(6)), minutes: 15 * (1 + rng.below(3)) }
+      if from != to and not transfers.any(it => it.from == from and overlap(it.slot, slot)) {
+        transfers.push(Transfer { from, to, slot, is_possible: rng.below(8) > 0 })
+      }
+    }
+
+    expect best_outcome(transfers, []) == settle(transfers)
   }
 }
