@@ -48,8 +48,9 @@ SPEC.md is a brief, so these were decided without the owner.
 - A shift that doesn't end after its start runs into the next day. A quarter-hour is working time
   only if one shift covers all of it.
 - New hours or a new deputy leave existing meetings as they are.
-- Opening or closing a deal, and editing a company, hand meetings over as a territory change does. If
-  two meetings want a new owner's same time, the one that was booked first is preferred.
+- Opening or closing a deal, and editing a company, hand meetings over as a territory change does.
+- A handover takes meetings in the order of booking. Each passes to its new owner if it can, along
+  with any that have to make room for it, so two people can swap meetings at the same hour.
 - A meeting that waits for its new owner is tried again at each later handover of its family. It can
   also be rescheduled to its own time, once the owner is free then.
 - While a family has an open deal, a new one has to be for its owner. A closed deal holds nothing.

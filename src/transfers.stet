@@ -20,44 +20,68 @@ fn Diary.release(edit self, host: Str, slot: Slot) {
   for quarter in slot.quarters() { _ = @holders.swap_remove((host, quarter)) }
 }
 
-fn Diary.has_room_for(self, transfer: Transfer) -> Bool {
-  transfer.is_possible and @clashes(transfer.to, transfer.slot).is_empty()
+type Fate = undecided | goes | stays
+
+// `hosted` is everyone's time before any transfer, and `taken` is what the transfers have claimed.
+type Settlement { fates: List<Fate>, hosted: Diary = Diary {}, taken: Diary = Diary {} }
+
+// Returns whether each transfer goes ahead. They're taken in order, and each goes if it can do so
+// without undoing an earlier one.
+pub fn settle(transfers: [Transfer]) -> List<Bool> {
+  var settlement = Settlement { fates: List.filled(transfers.size, Fate.undecided) }
+  for index, transfer in transfers { settlement.hosted.hold(transfer.from, transfer.slot, index) }
+  for index in 0..transfers.size {
+    if settlement.fates[index] is :undecided { settlement.decide(transfers, index) }
+  }
+
+  settlement.fates.map(fate => fate is :goes)
 }
 
-// Returns whether each transfer goes ahead. Of two that want the same time, the first is preferred.
-pub fn settle(transfers: [Transfer]) -> List<Bool> {
-  var diary = Diary {}, goes = List.filled(transfers.size, false), staying = List<Int>()
-
-  // Begin by supposing that every meeting leaves its present host.
-  for index, transfer in transfers {
-    goes[index] = diary.has_room_for(transfer)
-    if goes[index] { diary.hold(transfer.to, transfer.slot, index) } else { staying.push(index) }
-  }
-
-  // One that can't leave keeps its time, so any that counted on that time has to stay too.
-  while staying.pop() is some(index) {
-    Transfer { from, slot, .. } = transfers[index]
-    while diary.clashes(from, slot).first() is some(other) {
-      diary.release(from, transfers[other].slot)
-      goes[other] = false
-      staying.push(other)
+// A transfer needs the meetings in its way to go too, and those in theirs. They all go, or it
+// stays.
+fn Settlement.decide(edit self, transfers: [Transfer], first: Int) {
+  var group: List<Int> = [first], needed_by = Map.of_pairs([(first, first)]), placed = 0
+  while placed < group.size {
+    index = group[placed]
+    Transfer { to, slot, is_possible, .. } = transfers[index]
+    rival = @taken.clashes(to, slot).first()
+    if not is_possible or @fates[index] is :stays or rival is not none {
+      for other in group[..placed] { @taken.release(transfers[other].to, transfers[other].slot) }
+      for other in held_up(needed_by, index, rival) { @fates[other] = :stays }
+      return
     }
 
-    diary.hold(from, slot, index)
-  }
-
-  // Those that were turned back may have left room for others.
-  var has_changed = true
-  while has_changed {
-    has_changed = false
-    for index, transfer in transfers {
-      if goes[index] or not diary.has_room_for(transfer) { continue }
-      diary.release(transfer.from, transfer.slot)
-      diary.hold(transfer.to, transfer.slot, index)
-      goes[index] = true
-      has_changed = true
+    @taken.hold(to, slot, index)
+    placed += 1
+    for other in @hosted.clashes(to, slot) {
+      if @fates[other] is :goes or needed_by.has(other) { continue }
+      needed_by[other] = index
+      group.push(other)
     }
   }
 
-  goes
+  for index in group { @fates[index] = :goes }
+}
+
+// Returns the transfers in a group that can't go, now that `blocked` has found no room. Settling
+// them all at once saves following a long chain again from each of its links.
+fn held_up(needed_by: Map<Int, Int>, blocked: Int, rival: Int?) -> Set<Int> {
+  behind = chain_to(needed_by, blocked)
+
+  // Either of two rivals in the group may yet go, so they only hold up those that need both.
+  if rival is some(other) and needed_by.has(other) {
+    return behind.intersection(chain_to(needed_by, other))
+  }
+
+  behind
+}
+
+// Returns a transfer, the one that needs it to go, and so on back to the first of the group.
+fn chain_to(needed_by: Map<Int, Int>, last: Int) -> Set<Int> {
+  var chain = Set<Int>(), index = last
+  while chain.add(index) {
+    index = needed_by.get(index) else panic("that's in the group")
+  }
+
+  chain
 }

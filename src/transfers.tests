@@ -34,6 +34,28 @@ test "the room that's left goes to the first meeting that wants it" {
   expect settle(wanted) == [false, true, false, false]
 }
 
+test "a chain of 10,000 meetings is settled, whatever is at its end" {
+  // Each meeting overlaps the next, whose host it has to pass to.
+  people = ["ann", "bo", "cy"]
+  var chain = List.filled_by(10_000, index => Transfer {
+    from: people[index % 3],
+    to: people[(index + 1) % 3],
+    slot: Slot { start: slots.start_of(index), minutes: 30 },
+    is_possible: true,
+  })
+
+  expect settle(chain).all(goes => goes)
+  if each(true, false) {
+    chain[9_999].is_possible = false
+    expect settle(chain).all(goes => not goes)
+  } else {
+    // Ann swaps the last meeting for one of Di's, which leaves her no room for the one before.
+    chain[9_999].to = "di"
+    chain.push(Transfer { ..chain[9_999], from: "di", to: "ann" })
+    expect settle(chain) == List.filled(9_999, false) + [true, true]
+  }
+}
+
 type Person = ann | bo | cy | di
 type Few = Int where 1 <= it <= 4
 
