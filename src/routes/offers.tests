@@ -31,6 +31,24 @@ test "the record decides for a known company, and the parent for a new branch" w
   })
 }
 
+test "a customer has one owner however its name is punctuated" with scenarios {
+  with_server(() => {
+    (boss, sam) = open_office()
+    for (saved, entered) in [
+      ("Wal-Mart", "Walmart"),
+      ("ATT", "AT&T"),
+      ("St. Gobain", "St.Gobain"),
+      ("McDonald's", "McDonald´s"),
+      ("O'Reilly", "O‘Reilly"),
+      ("Acme", "Acme™"),
+    ] {
+      id = add_company(boss, saved, "DE")
+      reply = ask(sam, prospect(entered, "FR"))
+      expect reply.text_at("ownership.owner") == "ann" and reply.text_at("company_id") == id
+    }
+  })
+}
+
 test "a deputy is offered only if the wait is too long and they're free sooner" with scenarios {
   with_server(() => {
     (boss, sam) = open_office()
