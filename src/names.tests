@@ -1,0 +1,22 @@
+// Returns every character in a Unicode category, such as P for punctuation.
+fn all_of(category: Str) -> List<Char> {
+  var found = List<Char>()
+  for range in (unicode.category_ranges(category) else panic("that's a category")).chunks(2) {
+    for code in range[0]..=range[1] { found.push(Char.of(u32(code)) else panic("that's a Char")) }
+  }
+
+  found
+}
+
+test "no punctuation, space, loose accent or trademark sign makes a name another one" {
+  for char in all_of("P") + all_of("Z") + all_of("Sk") + "™℠®©ʼ+".char_list() {
+    for name in ["{char}Walmart", "Wal{char}Mart", "Wal {char} mart", "WALMART{char}"] {
+      expect (name, key(name)) == (name, key("Walmart"))
+    }
+  }
+}
+
+test "a name with another letter, digit or accent is another one" {
+  names = ["Acme", "Acmé", "Acme 1", "Acme 2", "Acme A", "AcmeTM", "Acme 東", "Acme कि", "Acme कु"]
+  expect Set.of(names.map(name => key(name))).size == names.size
+}
