@@ -35,7 +35,9 @@ SPEC.md is a brief, so these were decided without the owner.
 - One server is for one sales team, and every user sees all of its data. Representatives aren't users.
 - A manager sets a new user's first password, and can only remove users of a lower role. Someone who
   forgets their password is removed and added again.
-- Company names and aliases are compared without case or punctuation, and each belongs to one company.
+- Company names and aliases are compared without case, spaces or punctuation, and no company can be
+  given another's. If saved data has two that match, the one that's spelled as entered is meant, or
+  else the older.
 - For a company that's on record, the saved location and size count, and not those entered.
 - A location's code is checked for its form only. A country covers its regions.
 - Nothing is offered or booked before there's a territory plan.

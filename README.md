@@ -123,6 +123,7 @@ only tested.
 - A deputy doesn't acquire a company that they covered by a deal that was opened afterward.
 - The upcoming meetings that the change could affect have their rightful owner and rule.
 - Nobody hosts two meetings at once, and past and canceled meetings don't change.
+- No company is given a name or an alias that another has.
 - Only managers change representatives, territories, deals or existing companies.
 
 The first two checks share code with the routes, so generated histories also compare the server with a

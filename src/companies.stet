@@ -1,5 +1,6 @@
 // Companies, and the family trees that they form.
 import json { Json }
+import unicode
 import server/store
 import ./locations { Location }
 import ./names { Name }
@@ -15,7 +16,11 @@ pub data Company is Json {
   aliases: Aliases = [],
 }
 
+fn Company.all_names(self) -> List<Name> { @aliases + [@name] }
+
 pub data CompanyIndexes {
+  // This can't be unique, since saved data may have both a Wal-Mart and a Walmart. `State.rules`
+  // lets no more such pairs arise.
   name: store.Index<Text>,
   brand: store.Index<Text>,
   parent: store.Index<Text>,
@@ -27,8 +32,8 @@ pub CompanyIndexes is store.Indexes<Text, Company> {
       @parent.has(key) == ((old @parent).has(key) or company.parent == key)
     }
 
-    for name in company.aliases + [company.name] {
-      @name.add_unique(names.key(name))
+    for name in company.all_names() {
+      @name.add(names.key(name))
       @brand.add(names.brand(name))
     }
 
@@ -44,6 +49,29 @@ pub fn stored(companies: Companies, id: Str) -> Company {
   claim companies.row(id) == some(result)
 
   companies.get(id) else panic("companies are never removed")
+}
+
+// Returns the id of the company with this name or alias. If two share it, the one that's spelled
+// this way is preferred, and then the older.
+pub fn named(companies: Companies, name: Str) -> Text? {
+  found = companies.all_with_key(it => it.name, names.key(name)).keys()
+  spelling = unicode.name_key(name)
+  exact = found.first_where(
+    id => stored(companies, id).all_names().any(it => unicode.name_key(it) == spelling)
+  )
+
+  exact else found.first()
+}
+
+// Returns whether a change gives this company a name or an alias that another company has.
+pub fn takes_used_name(before: Companies, after: Companies, id: Str) -> Bool {
+  had = name_keys(before, id)
+  name_keys(after, id).any(key => not had.has(key) and after.count_by(it => it.name, key) > 1)
+}
+
+fn name_keys(companies: Companies, id: Str) -> List<Text> {
+  company = companies.get(id) else return []
+  company.all_names().map(name => names.key(name))
 }
 
 // Returns the ids of a company, its parent, and so on up to the head of its family.

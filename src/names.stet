@@ -4,24 +4,34 @@ import unicode
 pub type Name = Text
   where it.size <= 200 and not unicode.trim(it).is_empty(), "must have 1 to 200 bytes"
 
-// Returns the form in which company names are compared: lower-case words with single spaces, and no
-// punctuation. A name that's all punctuation keeps it.
-pub fn key(name: Str) -> Text {
-  lowered = unicode.name_key(unicode.nfkc(name))
+// Returns a name's words in lower case, without punctuation. A name that's all punctuation keeps
+// it, as one word.
+fn words(name: Str) -> List<Text> {
+  // Normalizing would turn these signs into letters, and split a word at this apostrophe.
+  plain = name.replace("™", " ").replace("℠", " ").replace("´", "'")
   var spaced = ""
-  for char in lowered.chars {
-    if char is '.' | '\'' | '’' or unicode.is_default_ignorable(char) { continue }
-    spaced.push_char(
-      if char.is_space() or unicode.is_punctuation_or_symbol(char) { ' ' } else { char }
-    )
+  for char in unicode.name_key(unicode.nfkc(plain)).chars {
+    if char is '.' | '\'' | '’' | '‘' | '`' | 'ʼ' or unicode.is_default_ignorable(char) { continue }
+    is_loose_accent =
+      (spaced.is_empty() or spaced.ends_with(" ")) and unicode.category(char) is :nonspacing_mark
+    is_gap = char.is_space() or unicode.is_punctuation_or_symbol(char) or is_loose_accent
+    spaced.push_char(if is_gap { ' ' } else { char })
   }
 
-  if spaced.is_blank() { lowered } else { spaced.words().list().join(" ") }
+  if spaced.is_blank() { return [unicode.name_key(unicode.nfkc(name))] }
+  spaced.words().map(word => Text(word))
 }
 
-// Returns the word that a company's branches are likely to share, such as "acme".
-pub fn brand(name: Str) -> Text { key(name).trim_prefix("the ").cut(' ').0 }
+// Returns the form in which company names are compared. Spaces don't count, since Wal-Mart is
+// written as both Wal Mart and Walmart.
+pub fn key(name: Str) -> Text { words(name).join("") }
 
-expect key(each("Acme, Inc.", "  ACME   inc", "acme-inc", "Ａcme I.N.C.")) == "acme inc"
+// Returns the word that a company's branches are likely to share, such as "acme".
+pub fn brand(name: Str) -> Text {
+  all = words(name)
+  if all.size > 1 and all[0] == "the" { all[1] } else { all[0] }
+}
+
+expect key(each("Acme, Inc.", "  ACME   inc", "acme-inc", "Ａcme I.N.C.")) == "acmeinc"
 expect key("Müller") != key("Muller") and key("+++") != key("&")
-expect brand(each("Acme", "Acme Lyon", "The ACME Group")) == "acme"
+expect brand(each("Acme", "Acme Lyon", "The ACME Group", "Acme™ Lyon")) == "acme"

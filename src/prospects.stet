@@ -26,7 +26,7 @@ pub fn find_or_add(edit state: State, prospect: Prospect, new_id: Str) -> Text {
     )
   }
 
-  (id, _) = state.companies.find(it => it.name, names.key(name)) else {
+  id = companies.named(state.companies, name) else {
     state.companies.insert(new_id, Company { name, location, employees, parent })
     return new_id
   }

@@ -92,6 +92,12 @@ pub State is saved_state.Stored {
       tx.keeps_rule("representatives and companies stay, and a deal only closes", are_records_kept)
     proved require kept_records
 
+    are_names_unshared = after.companies.all_changes(before.companies, (id, _, _) => {
+      not companies.takes_used_name(before.companies, after.companies, id)
+    })
+
+    tx.guard_rule("no company is given another's name", are_names_unshared)
+
     is_history_kept = after.meetings.all_old_rows(before.meetings, it => it.is_upcoming(tx.now))
     tx.guard_rule("a past or canceled meeting never changes", is_history_kept)
 

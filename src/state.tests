@@ -175,6 +175,24 @@ test "representatives and companies stay, and a deal only closes" {
   expect broken_rule_from(before, state => state.reps.remove("di")) == rule
 }
 
+test "no company is given another's name" {
+  rule = "no company is given another's name"
+  twin = Company { name: "Ac-Me", location: "FR", employees: 9 }
+  expect broken_rule(state => state.companies.put("twin", twin)) == rule
+  expect broken_rule(state => {
+    _ = state.companies.update("zeta", it => it.aliases.push("A C M E"))
+  }) == rule
+
+  // A pair that's already saved is told apart by spelling, and can still be linked.
+  var before = office()
+  before.companies.put("twin", twin)
+  expect ["AC-ME", "Acme", "Ac Me"].filter_map(name => companies.named(before.companies, name))
+    == ["twin", "acme", "acme"]
+  expect broken_rule_from(before, state => {
+    _ = state.companies.update("twin", it => { it.parent = "acme" })
+  }) == ""
+}
+
 test "the store refuses a meeting that overlaps another of its host's" {
   state = office()
   meeting = state.meetings.get("m") else panic("the office has a meeting")

@@ -89,9 +89,9 @@ fn save(edit state: State, id: Str, company: Company) {
     }
   }
 
-  if state.companies.has_conflict(id, company) {
+  before = copy state.companies
+  state.companies.put(id, company)
+  if companies.takes_used_name(before, state.companies, id) {
     fail error.conflict("another company has that name or alias", code: "name_taken")
   }
-
-  state.companies.put(id, company)
 }

@@ -28,6 +28,10 @@ test "a name or an alias belongs to one company, however it's spelled" with scen
     (acme, zeta) = (add_company(boss, "Acme", "DE"), add_company(boss, "Zeta", "DE"))
     expect boss.patch("/companies/{acme}", `{"aliases":["Acme, Inc.","ACME"]}`).status() == 200
     expect boss.patch("/companies/{zeta}", `{"name":"acme inc"}`).text_at("error") == "name_taken"
+    expect boss.patch("/companies/{zeta}", `{"aliases":["Ac-Me"]}`).text_at("error") == "name_taken"
+    expect boss.post("/companies", `{"name":"ZE TA","location":"FR","employees":1}`)
+        .text_at("error")
+      == "name_taken"
     expect boss.patch("/companies/{zeta}", `{"employees":-1}`).status() == 400
   })
 }
