@@ -49,6 +49,22 @@ test "a customer has one owner however its name is punctuated" with scenarios {
   })
 }
 
+test "a branch's likely parent is suggested, however many names begin alike" with scenarios {
+  with_server(() => {
+    (boss, sam) = open_office()
+    electric = add_company(boss, "General Electric", "US")
+    for index in 0..10 {
+      _ = add_company(boss, "General Electric {index}", "US", parent: electric)
+    }
+
+    motors = add_company(boss, "General Motors", "DE")
+    expect ask(sam, prospect("General Motors France", "FR")).text_at("lookalikes.0.id") == motors
+
+    walmart = add_company(boss, "Wal-Mart", "DE")
+    expect ask(sam, prospect("Walmart France", "FR")).text_at("lookalikes.0.id") == walmart
+  })
+}
+
 test "a deputy is offered only if the wait is too long and they're free sooner" with scenarios {
   with_server(() => {
     (boss, sam) = open_office()
