@@ -83,8 +83,9 @@ cursor. An error is `{"error": code, "message": text}`. A write that's repeated 
 | `POST /deals/:id/close`, `GET /users`, `DELETE /users/:id` | |
 
 A **prospect** has `company`, `location`, `employees` and `parent?`, which is a company's id. A new
-company is saved with its first booking. An offer lists `lookalikes`, which are similar names in other
-families. If one is the prospect's parent, ask again with its id.
+company is saved with its first booking. An offer lists up to ten `lookalikes`, which are the companies
+in other families whose names begin most like the prospect's. If one is its parent, ask again with
+that id.
 
 A **meeting** has an owner in its `ownership`, and a `host` who attends. Its `status` is `booked`,
 `needs_rescheduling`, `past` or `canceled`. It needs rescheduling if its host is away, or if its

@@ -23,6 +23,7 @@ pub data CompanyIndexes {
   // lets no more such pairs arise.
   name: store.Index<Text>,
   brand: store.Index<Text>,
+  beginning_and_word_count: store.Index<(Text, Int)>,
   parent: store.Index<Text>,
 }
 
@@ -35,6 +36,10 @@ pub CompanyIndexes is store.Indexes<Text, Company> {
     for name in company.all_names() {
       @name.add(names.key(name))
       @brand.add(names.brand(name))
+      word_count = names.words_after_the(name).size
+      for beginning in names.beginnings(name) {
+        @beginning_and_word_count.add((beginning, word_count))
+      }
     }
 
     if company.parent is some(parent) { @parent.add(parent) }

@@ -26,12 +26,21 @@ fn words(name: Str) -> List<Text> {
 // written as both Wal Mart and Walmart.
 pub fn key(name: Str) -> Text { words(name).join("") }
 
-// Returns the word that a company's branches are likely to share, such as "acme".
-pub fn brand(name: Str) -> Text {
+pub fn words_after_the(name: Str) -> List<Text> {
   all = words(name)
-  if all.size > 1 and all[0] == "the" { all[1] } else { all[0] }
+  if all.size > 1 and all[0] == "the" { copy all[1..] } else { all }
+}
+
+// Returns the word that a company's branches are likely to share, such as "acme".
+pub fn brand(name: Str) -> Text { words_after_the(name)[0] }
+
+// Returns the ways that a name begins, from its first word to its first five, each without spaces.
+pub fn beginnings(name: Str) -> List<Text> {
+  all = words_after_the(name)
+  List.filled_by(min(all.size, 5), last => all[..=last].join(""))
 }
 
 expect key(each("Acme, Inc.", "  ACME   inc", "acme-inc", "Ａcme I.N.C.")) == "acmeinc"
 expect key("Müller") != key("Muller") and key("+++") != key("&")
 expect brand(each("Acme", "Acme Lyon", "The ACME Group", "Acme™ Lyon")) == "acme"
+expect beginnings("The Wal-Mart Stores") == ["wal", "walmart", "walmartstores"]

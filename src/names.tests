@@ -20,3 +20,9 @@ test "a name with another letter, digit or accent is another one" {
   names = ["Acme", "Acmé", "Acme 1", "Acme 2", "Acme A", "AcmeTM", "Acme 東", "Acme कि", "Acme कु"]
   expect Set.of(names.map(name => key(name))).size == names.size
 }
+
+test "every name has a first word" (name: Name) { expect brand(name) == beginnings(name)[0] }
+
+test "so has one that's only control characters and a dot" {
+  for char in all_of("Cc") { expect beginnings(".{char}").size == 1 }
+}

@@ -42,11 +42,19 @@ pub fn find_or_add(edit state: State, prospect: Prospect, new_id: Str) -> Text {
   id
 }
 
-// Returns some companies of other families whose names begin as this one's does. They may be
-// relatives that nobody has linked yet.
+const max_lookalikes = 10
+
+// Returns the companies of other families whose names begin most like this one's, with shorter
+// names first. They may be relatives that nobody has linked yet.
 pub fn lookalikes(all: Companies, id: Str) -> List<Text> {
   family = Set.of(companies.family_of(all, id).members)
-  brand = names.brand(companies.stored(all, id).name)
-  strangers = all.all_with_key(it => it.brand, brand).keys().filter(other => not family.has(other))
-  strangers.first_items(10)
+  var found = List<Text>()
+  for beginning in names.beginnings(companies.stored(all, id).name).reversed() {
+    for other in all.all_by(it => it.beginning_and_word_count).under(beginning).keys() {
+      if found.size == max_lookalikes { return found }
+      if not family.has(other) { _ = found.push_unique(other) }
+    }
+  }
+
+  found
 }
