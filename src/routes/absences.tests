@@ -14,3 +14,15 @@ test "absences are added, listed and removed" with scenarios {
     expect boss.get("/reps/ann/absences").int_at("items.size") == 0
   })
 }
+
+test "an absence at either end of the calendar is still listed in RFC 3339" with scenarios {
+  with_server(() => {
+    boss = log_in("boss")
+    _ = put_rep(boss, "ann")
+    forever_away = `{"start":"0000-01-01T00:00:00+01:00","end":"9999-12-31T23:59:59-05:00"}`
+    expect boss.post("/reps/ann/absences", forever_away).status() == 201
+    listed = boss.get("/reps/ann/absences")
+    expect listed.text_at("items.0.start").starts_with("0000-01-01T00:00:00")
+    expect listed.text_at("items.0.end").starts_with("9999-12-31T23:59:59")
+  })
+}
