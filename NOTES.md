@@ -49,6 +49,7 @@ SPEC.md is a brief, so these were decided without the owner.
   The owner's free times can always be booked.
 - A shift that doesn't end after its start runs into the next day. A quarter-hour is working time
   only if one shift covers all of it.
+- An absence that runs outside the years 0 to 9999 in UTC is shown as ending at that limit.
 - New hours or a new deputy leave existing meetings as they are.
 - Opening or closing a deal, and editing a company, hand meetings over as a territory change does.
 - A handover takes meetings in the order of booking. Each passes to its new owner if it can, along

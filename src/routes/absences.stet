@@ -2,6 +2,7 @@
 // account, so assistants may record them too.
 import error
 import json { Json }
+import time
 import server/http { Created, Reply, Request, Response, SignedIn }
 import server/verbs { Verbs }
 import ../calendar { Absence }
@@ -18,10 +19,11 @@ pub fn add_routes(edit router: http.Router<Text>) {
 
 const max_absences_per_rep = 1_000
 
-data AbsenceView is Json { id: Text, start: Moment, end: Moment }
+// An offset can take a time past the year 9999, where a Moment's own JSON isn't RFC 3339.
+data AbsenceView is Json { id: Text, start: Text, end: Text }
 
 fn view(id: Str, absence: Absence) -> AbsenceView {
-  AbsenceView { id, start: absence.start, end: absence.end }
+  AbsenceView { id, start: time.format(absence.start), end: time.format(absence.end) }
 }
 
 fn list(_: SignedIn<Text>, request: Request, rep: Str, wanted: Paging) -> Listing<AbsenceView> {
