@@ -11,14 +11,14 @@ import web
 const meeting_count = 10_000
 
 data Session is Json { token: Text }
-data Saved is Json { id: Text }
+pub data Saved is Json { id: Text }
 data Slot { start: Moment }
 data Assignment { host: Text }
 data Effect { slot: Slot, after: Assignment }
 data Report is Json { fingerprint: Text, stay: List<Effect>, move: List<Effect> }
 
 // Starts the server, and waits until it says that it's ready.
-fn start() -> exec.Child {
+pub fn start() -> exec.Child {
   program = settings.program("PROGRAM") else panic("PROGRAM isn't set")
   options = exec.Start {
     output: :pipe,
@@ -34,11 +34,19 @@ fn start() -> exec.Child {
   server
 }
 
-fn sending(method: Str, body: Str) -> web.Request {
+pub fn log_in() -> web.Client {
+  url = settings.url("URL") else panic("URL isn't set")
+  var api = web.Client { site: web.site(url) }
+  session = api.post_json<Session>("/login", `{"name":"boss","password":"a long password"}`)
+  api.auth = web.bearer_from_secret(copy session.token, url)
+  api
+}
+
+pub fn sending(method: Str, body: Str) -> web.Request {
   web.Request { method, body: :bytes("application/json", body) }
 }
 
-fn plan_for(rep: Str) -> Text {
+pub fn plan_for(rep: Str) -> Text {
   json.object().put("territories", List<Text>()).put("fallback", rep).finish()
 }
 
@@ -72,10 +80,8 @@ fn check_hosted(effects: [Effect], host: Str, starts: [Moment]) {
 fn main() { run(branch_count: 100) }
 
 pub fn run(branch_count: Int) {
-  url = settings.url("URL") else panic("URL isn't set")
-  var api = web.Client { site: web.site(url) }, server = start()
-  session = api.post_json<Session>("/login", `{"name":"boss","password":"a long password"}`)
-  api.auth = web.bearer_from_secret(copy session.token, url)
+  var server = start()
+  api = log_in()
 
   tireless = `{"name":"Rep","time_zone":"Europe/Berlin","hours":[{"start":"00:00","end":"00:00",`
     + `"days":["mon","tue","wed","thu","fri","sat","sun"]}]}`
