@@ -75,8 +75,24 @@ pub spec fn Calendar.has_room(self, slot: Slot) -> Bool {
 pub fn Calendar.is_free(self, slot: Slot) -> Bool {
   claim result == @has_room(slot)
 
-  slot.quarters().all(quarter => not @booked.has(quarter) and @is_working(quarter))
+  slot.quarters().all(quarter => @is_working(quarter)) and @is_clear(slot)
+}
+
+// Returns whether no meeting or absence is in the way.
+fn Calendar.is_clear(self, slot: Slot) -> Bool {
+  slot.quarters().all(quarter => not @booked.has(quarter))
     and not @absences.any(absence => absence.overlaps(slot))
+}
+
+// Returns the first quarter from `from` on that isn't working time, but looks no further than
+// `limit`.
+fn Calendar.end_of_work(self, from: Quarter, limit: Quarter) -> Quarter {
+  claim result >= from and every quarter in from..result { @is_on_shift(quarter) }
+  claim result >= limit or not @is_on_shift(result)
+
+  var end = from
+  while end < limit and @is_working(end) { end += 1 }
+  end
 }
 
 // A search for free time gives up after a year.
@@ -107,9 +123,12 @@ pub fn Calendar.free_slots(self, from: Moment, minutes: Minutes, limit: Int) -> 
     }
   }
 
-  var found = List<Slot>()
   first = slots.quarter_at(from - 1us) + 1
+
+  // Working hours are slow to look up, so this remembers how far they're known to go on.
+  var found = List<Slot>(), working_until = first
   for quarter in first..first + searched_quarters {
+    invariant every known in quarter..working_until { @is_on_shift(known) }
     invariant every slot in found { slot.start.micros() < quarter * 900_000_000 }
     invariant every start: slots.Start {
       if from <= start
@@ -120,8 +139,15 @@ pub fn Calendar.free_slots(self, from: Moment, minutes: Minutes, limit: Int) -> 
     }
 
     if found.size >= limit { break }
+    end = quarter + minutes / 15
+    working_until = @end_of_work(max(working_until, quarter), end)
     slot = Slot { start: slots.start_of(quarter), minutes }
-    if @is_free(slot) { found.push(slot) }
+    if working_until < end {
+      prove slot.quarters()[working_until - quarter] == working_until
+    }
+
+    prove @has_room(slot) == (working_until >= end and @is_clear(slot))
+    if working_until >= end and @is_clear(slot) { found.push(slot) }
   }
 
   found

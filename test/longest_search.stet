@@ -32,7 +32,7 @@ fn book_deputy(api: web.Client, start: Moment, minutes: Int) {
   meeting = json.object().object("prospect", prospect).put("contact", "Kim").put("host", "bo")
   booked =
     api.post_json<Saved>("/meetings", meeting.put("start", start).put("minutes", minutes).finish())
-  _ = api.post_json<Saved>("/meetings/{booked.id}/cancel", "")
+  _ = api.post_json<Saved>("/meetings/{booked.id}/cancel", `{}`)
 }
 
 fn main() {
