@@ -102,8 +102,9 @@ The proofs trust the libraries for the store and for time zones, and are about c
 **Proved for every route**, and checked on every change too:
 - No meeting is removed or changes its length. Its time changes only with a new record of the old time
   and who changed it, and earlier records are never erased or rewritten.
-- No change to the territories, a deal or an existing company books, re-times or cancels a meeting.
-  So no booking, a deputy's included, changes any of those.
+- A change to the territories, a deal or an existing company books no meeting, and changes nothing of
+  one but its owner, rule and host. So no booking, a deputy's included, changes a territory, a
+  deal or an existing company.
 - Unless it's rescheduled, a meeting stays with its host or passes to its owner. If it has a new owner
   who doesn't host it, it's marked until its owner does, or it's rescheduled.
 - No representative, company or deal is removed, and a deal only ever changes by closing.

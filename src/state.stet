@@ -42,15 +42,16 @@ pub State is saved_state.Stored {
     is_allowed = tx.role >= Role.manager.rank or (are_owners_unchanged and are_reps_unchanged)
     tx.guard_rule("only managers change what decides ownership", is_allowed)
 
-    are_times_unchanged = after.meetings.all_changes(before.meetings, (_, was, now) => {
-      was?.slot == now?.slot
-        and was?.canceled_by == now?.canceled_by
-        and was?.reschedulings == now?.reschedulings
+    are_only_reassigned = after.meetings.all_changes(before.meetings, (_, was, now) => {
+      earlier = was else return false
+      meeting = now else return false
+      Meeting { host, host_role, .. } = meeting
+      meeting == Meeting { ..earlier, ownership: meeting.ownership, host, host_role }
     })
 
     kept_apart = tx.keeps_rule(
-      "a change of ownership books, moves and cancels nothing",
-      are_owners_unchanged or are_times_unchanged,
+      "a change of ownership changes nothing of a meeting but its owner, rule and host",
+      are_owners_unchanged or are_only_reassigned,
     )
     proved require kept_apart
 

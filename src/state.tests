@@ -83,18 +83,25 @@ test "only managers change what decides ownership" {
   }) == rule
 }
 
-test "a change of ownership books, moves and cancels nothing" {
-  is_canceled = each(true, false)
+type Tampering = cancel | postpone | book | change_company | change_contact
+
+test "a change of ownership changes nothing of a meeting but its owner, rule and host" {
+  tampering = each(Tampering.all)
   broken = broken_rule(state => {
     state.plans.put(2, plan_for("ann"))
-    if is_canceled {
-      edit_meeting(edit state, it => { it.canceled_by = "user" })
-    } else {
-      postpone(edit state, is_recorded: true)
+    match tampering {
+      :cancel => edit_meeting(edit state, it => { it.canceled_by = "user" })
+      :postpone => postpone(edit state, is_recorded: true)
+      :book => {
+        first = state.meetings.get("m") else panic("the office has a meeting")
+        state.meetings.put("n", Meeting { ..first, slot: slot_at("03-03T10:00") })
+      }
+      :change_company => edit_meeting(edit state, it => { it.company = "lyon" })
+      :change_contact => edit_meeting(edit state, it => { it.contact = "Lee" })
     }
   })
 
-  expect broken == "a change of ownership books, moves and cancels nothing"
+  expect broken == "a change of ownership changes nothing of a meeting but its owner, rule and host"
 }
 
 test "a promised time changes only by a recorded rescheduling" {
