@@ -112,3 +112,20 @@ test "a meeting that can't pass on doesn't stop two others from being swapped" w
       == ["bo cy former_owner needs_rescheduling", "bo bo owner booked", "ann ann owner booked"]
   })
 }
+
+test "saving the plan again hands over a meeting that a fast clock had hidden" with scenarios {
+  with_server(() => {
+    (boss, sam) = open_office()
+    hidden = book_at(sam, prospect("Acme", "DE"), "ann", "03-01T12:00").text_at("id")
+    scenarios.move_clock(4h)
+    _ = boss.put("/territories", plan_json("bo", "bo"))
+    scenarios.move_clock(-4h)
+
+    // Until then the customer has two owners, which is an open question in NOTES.md.
+    later = book_at(sam, prospect("Acme", "DE"), "bo", "03-02T12:00").text_at("id")
+    expect [hidden, later].map(id => summary(sam, id))
+      == ["ann ann owner booked", "bo bo owner booked"]
+    _ = boss.put("/territories", plan_json("bo", "bo"))
+    expect summary(sam, hidden) == "bo bo owner booked"
+  })
+}

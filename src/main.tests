@@ -19,7 +19,7 @@ fn set_up_users(name: Str) -> Customer {
   (manager, assistant) = (log_in(name), log_in("{name}-assistant"))
 
   _ = put_rep(manager, "cy")
-  _ = put_rep(manager, name, deputy: "cy")
+  _ = put_rep(manager, name, deputy: "cy", max_wait_days: 3)
   _ = manager.put("/territories", plan_json(name, "cy"))
   _ = add_absence(assistant, name, "03-03T00:00", "03-20T00:00")
   head = add_company(manager, "{name} Holding", "DE")
