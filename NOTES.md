@@ -13,12 +13,25 @@ SPEC.md is a brief, so these were decided without the owner.
   changing a company's parent is refused if such a deal would then win them the covered company. The
   manager has to close the deputy's deal first. A manager can still give them the territory, or merge
   the customer with a family that's theirs by territory or by a deal that's older than the meeting.
+  And once a covered branch is split off, the deputy may have a deal with the rest of its old family.
 - **Who attends when a new owner can't make the promised time?** The meeting keeps its time and the
   person who was to attend, and is marked as needing rescheduling until someone agrees a new time
   with the customer.
 - **How is a new branch recognized?** By the `parent` that the assistant gives. Similar names are
   suggested, but never linked by themselves. A branch that's booked without a parent is its own
   customer until a manager links it, which hands its meetings over.
+- **Is Nestle the same company as Nestlé?** No, accents count, and neither is suggested for the other
+  unless a manager adds an alias. Ignoring them would also merge Müller with Muller.
+- **What if the clock was fast during a handover?** A meeting that only looked past keeps its old
+  owner, and still shows as booked once the clock is right, which breaks rule 2. Saving the same plan
+  again mends them all. The alternative is a job that does so whenever the clock goes back.
+- **Should new hours mark the meetings that fall outside them?** They don't. Only an absence does, so
+  record one when someone stops working at a time that they've promised.
+- **Are assistants trusted not to fill the store?** Yes. By booking and canceling, one could use up the
+  quota of companies for good, and canceled meetings have no quota. The alternatives are a quota for
+  each user, or letting managers delete companies.
+- **May a manager add another manager?** Yes, and that account outlasts theirs, so check the list of
+  users when a manager leaves. The alternative is that only the admin may.
 
 ## Rules that must always hold
 1. Every meeting has exactly one owner, and names the rule that chose that person.
@@ -57,10 +70,10 @@ SPEC.md is a brief, so these were decided without the owner.
 - A meeting that waits for its new owner is tried again at each later handover of its family. It can
   also be rescheduled to its own time, once the owner is free then.
 - While a family has an open deal, a new one has to be for its owner. A closed deal holds nothing.
-- A meeting is past from the moment that it starts. One that missed a handover because the clock was
-  fast keeps its old owner until it's rescheduled, or its family's next handover.
+- A meeting is past from the moment that it starts.
 - A meeting no longer counts as a deputy's cover once it's canceled or its owner hosts it.
 - Representatives, companies, deals and meetings are never deleted. When a representative leaves,
-  close their deals, and take them out of the plan and out of anyone's `deputy`.
+  close their deals, take them out of the plan and out of anyone's `deputy`, and record an absence,
+  which marks the meetings that they were to cover.
 - The quotas are 10,000 upcoming meetings, 100,000 companies, 5,000 representatives, 1,000 absences
   for each, 50 reschedulings of a meeting, and 64 KiB for a request.

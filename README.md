@@ -49,8 +49,8 @@ api POST /territories/preview '{"territories": [], "fallback": "bo"}'
 ## The API
 Bodies are JSON, and `?` marks an optional field. Times are RFC 3339, and a location is an ISO 3166
 code such as `DE` or `US-CA`. A list takes `limit` and `cursor`, and returns `items` and the `next`
-cursor. An error is `{"error": code, "message": text}`. A write that's repeated with the same
-`Idempotency-Key` header is done only once.
+cursor. An error is `{"error": code, "message": text}`. A write that's repeated within a day
+with the same `Idempotency-Key` header is done only once.
 
 | For anyone | Takes |
 |-|-|
@@ -130,7 +130,9 @@ only tested.
 
 The first two checks share code with the routes, so generated histories also compare the server with a
 plain model that shares none. The same histories compare each preview with what then happened to the
-meetings, and generated calendars compare offers and bookings with a plain search.
+meetings, and generated calendars compare offers and bookings with a plain search. Which meetings pass
+on, when they compete for a time, is compared with a search of every outcome.
 
-**Only tested:** the rest, including sign-in, matching company names and a preview's fingerprint. The
-tests include races, crashes, and handing over 10,000 meetings on the built server.
+**Only tested:** the rest, including sign-in, matching company names, lookalikes and a preview's
+fingerprint. The tests include races and crashes. On the built server, they hand over 10,000 meetings
+and run the longest searches for a free time.
