@@ -1,37 +1,7 @@
 # Notes
 
 ## Open questions
-SPEC.md is a brief, so these were decided without the owner.
-
-- **Which wins, a deal, a parent or a territory?** An open deal anywhere in the company's family
-  wins, and the oldest if there are several. Otherwise the territory of the family's top company
-  does, by that company's own location and size. Otherwise the plan's fallback representative does.
-- **How long a wait is too long?** More than 7 days, unless a manager sets another number for that
-  representative.
-- **May a deputy ever own an account that they covered?** Not by covering, and not by a deal that's
-  opened after the covered meeting was first booked. So opening a deal, closing an older one, or
-  changing a company's parent is refused if such a deal would then win them the covered company. The
-  manager has to close the deputy's deal first. A manager can still give them the territory, or merge
-  the customer with a family that's theirs by territory or by a deal that's older than the meeting.
-  And once a covered branch is split off, the deputy may have a deal with the rest of its old family.
-- **Who attends when a new owner can't make the promised time?** The meeting keeps its time and the
-  person who was to attend, and is marked as needing rescheduling until someone agrees a new time
-  with the customer.
-- **How is a new branch recognized?** By the `parent` that the assistant gives. Similar names are
-  suggested, but never linked by themselves. A branch that's booked without a parent is its own
-  customer until a manager links it, which hands its meetings over.
-- **Is Nestle the same company as Nestlé?** No, accents count, and neither is suggested for the other
-  unless a manager adds an alias. Ignoring them would also merge Müller with Muller.
-- **What if the clock was fast during a handover?** A meeting that only looked past keeps its old
-  owner, and still shows as booked once the clock is right, which breaks rule 2. Saving the same plan
-  again mends them all. The alternative is a job that does so whenever the clock goes back.
-- **Should new hours mark the meetings that fall outside them?** They don't. Only an absence does, so
-  record one when someone stops working at a time that they've promised.
-- **Are assistants trusted not to fill the store?** Yes. By booking and canceling, one could use up the
-  quota of companies for good, and canceled meetings have no quota. The alternatives are a quota for
-  each user, or letting managers delete companies.
-- **May a manager add another manager?** Yes, and that account outlasts theirs, so check the list of
-  users when a manager leaves. The alternative is that only the admin may.
+None.
 
 ## Rules that must always hold
 1. Every meeting has exactly one owner, and names the rule that chose that person.
@@ -60,8 +30,7 @@ SPEC.md is a brief, so these were decided without the owner.
   `from`, which has to be within ten years.
 - A deputy is only offered for times before the owner's next free one, and their own deputy never is.
   The owner's free times can always be booked.
-- A shift that doesn't end after its start runs into the next day. A quarter-hour is working time
-  only if one shift covers all of it.
+- A shift that doesn't end after its start runs into the next day.
 - An absence that runs outside the years 0 to 9999 in UTC is shown as ending at that limit.
 - New hours or a new deputy leave existing meetings as they are.
 - Opening or closing a deal, and editing a company, hand meetings over as a territory change does.
@@ -77,3 +46,29 @@ SPEC.md is a brief, so these were decided without the owner.
   which marks the meetings that they were to cover.
 - The quotas are 10,000 upcoming meetings, 100,000 companies, 5,000 representatives, 1,000 absences
   for each, 50 reschedulings of a meeting, and 64 KiB for a request.
+
+### Decided by the owner
+- An open deal anywhere in the company's family wins, and the oldest if there are several. Otherwise
+  the territory of the family's top company does, by that company's own location and size. Otherwise
+  the plan's fallback representative does.
+- A wait is too long if it's more than 7 days, unless a manager sets another number for that
+  representative.
+- A deputy never comes to own an account by covering it, or by a deal that's opened after the covered
+  meeting was first booked. So opening a deal, closing an older one, or changing a company's parent is
+  refused if such a deal would then win them the covered company. The manager has to close the
+  deputy's deal first. A manager can still give them the territory, or merge the customer with a
+  family that's theirs by territory or by a deal that's older than the meeting. And once a covered
+  branch is split off, the deputy may have a deal with the rest of its old family.
+- If a new owner can't make the promised time, the meeting keeps its time and the person who was to
+  attend, and is marked as needing rescheduling until someone agrees a new time with the customer.
+- A new branch is recognized by the `parent` that the assistant gives. Similar names are suggested,
+  but never linked by themselves. A branch that's booked without a parent is its own customer until a
+  manager links it, which hands its meetings over.
+- Accents tell companies apart, so Nestle isn't Nestlé.
+- If the clock was fast during a handover, a meeting that only looked past keeps its old owner, which
+  is the one exception to rule 2. No job mends that. The operator saves the plan again.
+- Assistants are trusted not to fill the store. By booking and canceling, one could use up the quota
+  of companies for good, and canceled meetings have no quota.
+- A manager may add another manager, whose account outlasts theirs. So check the list of users when a
+  manager leaves.
+- Shifts aren't joined. A quarter-hour is working time only if one shift covers all of it.

@@ -46,6 +46,10 @@ api POST /meetings '{"prospect": '"$ACME"', "contact": "Kim Lee", "host": "ann",
 api POST /territories/preview '{"territories": [], "fallback": "bo"}'
 ```
 
+**After correcting a clock that was fast, save the territory plan again:** send what `GET /territories`
+returns to `PUT /territories`. A handover skips the meetings that look past, and they keep their old
+owner until you do.
+
 ## The API
 Bodies are JSON, and `?` marks an optional field. Times are RFC 3339, and a location is an ISO 3166
 code such as `DE` or `US-CA`. A list takes `limit` and `cursor`, and returns `items` and the `next`

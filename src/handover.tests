@@ -121,7 +121,7 @@ test "saving the plan again hands over a meeting that a fast clock had hidden" w
     _ = boss.put("/territories", plan_json("bo", "bo"))
     scenarios.move_clock(-4h)
 
-    // Until then the customer has two owners, which is an open question in NOTES.md.
+    // Until then the customer has two owners, which README.md warns the operator of.
     later = book_at(sam, prospect("Acme", "DE"), "bo", "03-02T12:00").text_at("id")
     expect [hidden, later].map(id => summary(sam, id))
       == ["ann ann owner booked", "bo bo owner booked"]
