@@ -1,14 +1,8 @@
-import server/scenarios { TestClient }
+import server/scenarios
 import ./samples { at }
 import ./scenes {
   add_absence, book_at, open_deal, open_office, plan_json, prospect, put_rep, reschedule_to,
-  set_parent, time_at, with_server,
-}
-
-// Returns a meeting's owner, host, host's role and status.
-fn summary(user: TestClient, id: Str) -> Text {
-  meeting = user.get("/meetings/{id}")
-  ["ownership.owner", "host", "host_role", "status"].map(path => meeting.text_at(path)).join(" ")
+  set_parent, summary, time_at, with_server,
 }
 
 test "a meeting that its new owner can't attend keeps its time and its host" with scenarios {

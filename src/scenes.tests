@@ -24,22 +24,19 @@ pub fn add_user(staff: TestClient, name: Str, role: Str) -> Reply {
   staff.post("/users", user.finish())
 }
 
-// Saves a representative who works from 9 to 5 on weekdays.
+pub const office_hours = `[{"days":["mon","tue","wed","thu","fri"],"start":"09:00","end":"17:00"}]`
+
 pub fn put_rep(
   manager: TestClient,
   id: Str,
   time_zone: Str = "UTC",
   deputy: Text? = none,
   max_wait_days: Int? = none,
+  hours: Str = office_hours,
 ) -> Reply {
-  hours = json.decode<List<Shift>>(
-    `[{"days":["mon","tue","wed","thu","fri"],"start":"09:00","end":"17:00"}]`
-  ) catch _ {
-    panic("those are hours")
-  }
-
+  shifts = json.try_decode<List<Shift>>(hours) else panic("those are hours")
   var rep =
-    json.object().put("name", id.upper_ascii()).put("time_zone", time_zone).put("hours", hours)
+    json.object().put("name", id.upper_ascii()).put("time_zone", time_zone).put("hours", shifts)
   if max_wait_days is some(days) { rep = rep.put("max_wait_days", days) }
   manager.put("/reps/{id}", rep.put("deputy", deputy).finish())
 }
@@ -115,4 +112,10 @@ pub fn reschedule_to(user: TestClient, id: Str, host: Str, start: Str) -> Reply 
     "/meetings/{id}/reschedule",
     json.object().put("host", host).put("start", at(start)).finish(),
   )
+}
+
+// Returns a meeting's owner, host, host's role and status.
+pub fn summary(user: TestClient, id: Str) -> Text {
+  meeting = user.get("/meetings/{id}")
+  ["ownership.owner", "host", "host_role", "status"].map(path => meeting.text_at(path)).join(" ")
 }
