@@ -2,7 +2,7 @@
 import json { Json }
 import server/scenarios { Reply, TestClient }
 import ./account_model { Accounts, Company, Deal, Firm, Person, Place, Plan, Scale, Territory }
-import ./meeting_model { Diary, Promise, Period }
+import ./meeting_model { Diary, Promise, Period, Schedule }
 import ./samples { at }
 import ./scenes {
   add_company, close_deal, open_deal, open_office, prospect, put_rep, time_at, with_server,
@@ -29,6 +29,7 @@ type Step =
   | close(Pick)
   | leave(Person, Span)
   | come_back(Pick)
+  | work(Person, Schedule)
   | reschedule(Pick)
   | reschedule_flagged
   | cancel(Pick)
@@ -63,6 +64,7 @@ fn Model.perform(edit self, step: Step) {
       (id, rep, _) = @diary.absences.remove(pick % @diary.absences.size)
       expect @boss.delete("/reps/{rep.name}/absences/{id}").status() == 204
     }
+    :work(rep, schedule) => @work(rep, schedule)
     :reschedule(pick) => @reschedule(pick % @diary.meetings.size)
     :reschedule_flagged => {
       flagged = @diary.meetings.find_where(it => @diary.status(it) == "needs_rescheduling")
@@ -74,6 +76,19 @@ fn Model.perform(edit self, step: Step) {
       @diary.now += span.length
     }
   }
+}
+
+// Bo is Ann's deputy, and Cy stands in whenever Bo isn't free at once.
+fn Model.work(edit self, rep: Person, schedule: Schedule) {
+  (deputy, max_wait_days): (Text?, Int?) = match rep {
+    :ann => ("bo", none)
+    :bo => ("cy", 0)
+    :cy => (none, none)
+  }
+
+  expect put_rep(@boss, rep.name, schedule.zone, deputy, max_wait_days, schedule.json()).status()
+    == 200
+  @diary.schedules[Int(rep)] = schedule
 }
 
 fn Model.book(edit self, firm: Firm, minutes: Int, from: Moment) {
@@ -289,8 +304,6 @@ test "in any history, meetings keep their times and have their rightful owners" 
   set_time_limit(5m)
   with_server(() => {
     (boss, _) = open_office()
-    _ = put_rep(boss, "ann", deputy: "bo")
-    _ = put_rep(boss, "bo", deputy: "cy", max_wait_days: 0)
     var companies = List<Company>()
     for index, place in [Place.germany, :california, :canada, :germany] {
       companies.push(Company {
@@ -306,6 +319,7 @@ test "in any history, meetings keep their times and have their rightful owners" 
       diary: Diary { now: at("03-01T09:00") },
     }
 
+    for rep in Person.all { model.perform(:work(rep, :office)) }
     model.perform(:redraw(first_plan))
     if away_at_first is some(rep) { model.perform(:leave(rep, :fortnight)) }
     for firm in Firm.all { model.perform(:book(firm, 2, :day)) }

@@ -1,10 +1,34 @@
-// A plain model of the meetings, and of what a handover may do to them. Everyone in it has the same
-// working hours, so a time that suits one person's hours suits all.
+// A plain model of the meetings, and of what a handover may do to them.
 import ./account_model { Accounts, Firm, Person }
+import ./samples { at }
 
 pub data Period { start: Moment, end: Moment }
 
 fn Period.overlaps(self, other: Period) -> Bool { max(@start, other.start) < min(@end, other.end) }
+
+// Hours that begin on the first `days` days of the week. Times are minutes since local midnight.
+pub table Schedule | zone: Str      | offset: Int | days: Int | start: Int | length: Int {
+  office           | "UTC"          | 0           | 5         | 540        | 480
+  late_start       | "UTC"          | 0           | 5         | 560        | 460
+  early_finish     | "UTC"          | 0           | 5         | 525        | 85
+  mondays          | "UTC"          | 0           | 1         | 540        | 480
+  kolkata          | "Asia/Kolkata" | 330         | 5         | 540        | 480
+  tokyo_nights     | "Asia/Tokyo"   | 540         | 6         | 1_110      | 600
+}
+
+pub fn Schedule.json(self) -> Text {
+  days = ["mon", "tue", "wed", "thu", "fri", "sat", "sun"][..@days].map(day => "\"{day}\"")
+  times =
+    [@start, @start + @length].map(it => "{(it / 60 % 24).zero_pad(2)}:{(it % 60).zero_pad(2)}")
+  "[\{\"days\":[{days.join(",")}],\"start\":\"{times[0]}\",\"end\":\"{times[1]}\"\}]"
+}
+
+fn Schedule.covers(self, period: Period) -> Bool {
+  since_first_shift = (period.start - at("03-01T00:00")).seconds() / 60 + @offset - @start
+  minutes = (period.end - period.start).seconds() / 60
+  since_first_shift.floor_div(24 * 60).floor_mod(7) < @days
+    and since_first_shift.floor_mod(24 * 60) + minutes <= @length
+}
 
 pub data Promise {
   id: Text,
@@ -28,18 +52,20 @@ pub data Diary {
   now: Moment,
   meetings: List<Promise> = [],
   absences: List<(Text, Person, Period)> = [],
+  schedules: List<Schedule> = [:office, :office, :office],  // by Person
 }
 
 pub fn Diary.is_upcoming(self, meeting: Promise) -> Bool {
   not meeting.is_canceled and meeting.period.start > @now
 }
 
-fn Diary.is_away(self, person: Person, period: Period) -> Bool {
-  @absences.any(((_, who, away)) => who == person and away.overlaps(period))
+fn Diary.is_at_work(self, person: Person, period: Period) -> Bool {
+  @schedules[Int(person)].covers(period)
+    and not @absences.any(((_, who, away)) => who == person and away.overlaps(period))
 }
 
 pub fn Diary.can_host(self, person: Person, meeting: Promise) -> Bool {
-  not @is_away(person, meeting.period) and not @meetings.any(it => {
+  @is_at_work(person, meeting.period) and not @meetings.any(it => {
     it.id != meeting.id
       and not it.is_canceled
       and it.host == person
@@ -50,7 +76,7 @@ pub fn Diary.can_host(self, person: Person, meeting: Promise) -> Bool {
 pub fn Diary.status(self, meeting: Promise) -> Text {
   if meeting.is_canceled { return "canceled" }
   if meeting.period.start <= @now { return "past" }
-  if meeting.is_marked or @is_away(meeting.host, meeting.period) {
+  if meeting.is_marked or not @is_at_work(meeting.host, meeting.period) {
     "needs_rescheduling"
   } else {
     "booked"

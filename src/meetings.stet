@@ -1,6 +1,8 @@
 // Meetings. The owner is whose account it is, and the host is who attends.
 import json { Json }
+import tzdata
 import server/store
+import ./calendar { Calendar }
 import ./names { Name }
 import ./ownership { Ownership }
 import ./slots { Quarter, Slot }
@@ -48,10 +50,23 @@ pub fn Meeting.may_pass_to(self, owner: Str, host: Str, host_role: HostRole) -> 
 pub type Status = booked | needs_rescheduling | past | canceled
 pub Status is Json
 
+// Whether a representative's saved hours cover all of a slot, and no absence of theirs touches it.
+spec fn is_at_work(state: State, id: Str, slot: Slot) -> Bool {
+  rep = state.reps.row(id) else return false
+  zone = tzdata.load(rep.time_zone) else return false
+  absences = state.absences.all().under(id).values()
+  Calendar { zone, hours: rep.hours, absences }.has_room(slot)
+}
+
 // This isn't stored, so that it follows the clock and the host's absences.
 pub fn Meeting.status(self, state: State, now: Moment) -> Status {
   // A meeting that waits for its new owner never looks settled.
   claim if @is_upcoming(now) and @host_role.is_former { result is :needs_rescheduling }
+
+  // Nor does one that nobody would attend, and no other is marked.
+  claim if @is_upcoming(now) and not @host_role.is_former {
+    result == if is_at_work(state, @host, @slot) { Status.booked } else { :needs_rescheduling }
+  }
 
   if @canceled_by is not none { return :canceled }
   if @slot.start <= now { return :past }

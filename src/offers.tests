@@ -158,6 +158,20 @@ test "offers and bookings agree with a plain search" (minutes: Minutes, limit: L
   }
 }
 
+test "a meeting is booked just when its host is working and isn't away, whoever owns it" {
+  hosts = [random_person("ann"), random_person("anna")]
+  var state = State {}
+  for host in hosts { host.save(edit state, "bo") }
+  for host in hosts {
+    for index, period in host.meetings {
+      meeting = state.meetings.get("{host.id} {index}") else panic("that was saved")
+      is_attended = Person { ..host, meetings: [] }.is_free(period)
+      expect meeting.status(state, moment(-1)).name
+        == if is_attended { "booked" } else { "needs_rescheduling" }
+    }
+  }
+}
+
 fn can_book(state: State, choice: Choice) -> Bool {
   _ = booking.new_meeting(state, "acme", "Kim", choice, "sam", moment(-1)) catch _ { return false }
   true
