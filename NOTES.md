@@ -13,6 +13,7 @@ None.
 6. A preview changes nothing, and shows just what applying the change would do.
 7. Only managers change what decides an account's owner.
 8. A meeting whose new owner can't attend stays marked until its owner hosts it or it's rescheduled.
+9. An upcoming meeting never shows as booked while its host is away or not working at that time.
 
 ## Other rules
 - One server is for one sales team, and every user sees all of its data. Representatives aren't users.
@@ -32,7 +33,9 @@ None.
   The owner's free times can always be booked.
 - A shift that doesn't end after its start runs into the next day.
 - An absence that runs outside the years 0 to 9999 in UTC is shown as ending at that limit.
-- New hours or a new deputy leave existing meetings as they are.
+- New hours or a new time zone are never refused for the sake of existing meetings. Only the host's
+  hours count for a meeting, and working time is what it is for booking.
+- A new deputy leaves existing meetings as they are.
 - Opening or closing a deal, and editing a company, hand meetings over as a territory change does.
 - A handover takes meetings in the order of booking. Each passes to its new owner if it can, along
   with any that have to make room for it, so two people can swap meetings at the same hour.

@@ -92,10 +92,11 @@ in other families whose names begin most like the prospect's. If one is its pare
 that id.
 
 A **meeting** has an owner in its `ownership`, and a `host` who attends. Its `status` is `booked`,
-`needs_rescheduling`, `past` or `canceled`. It needs rescheduling if its host is away, or if its
-account has a new owner who can't make the promised time. In that second case, its `host_role` is
-`former_owner` or `former_deputy` in place of `owner` or `deputy`. Either way, the time stands until
-someone reschedules it.
+`needs_rescheduling`, `past` or `canceled`. It needs rescheduling for as long as its host is away, or
+it isn't wholly within their present hours in their present time zone. It also does if its account has
+a new owner who can't make the promised time, and then its `host_role` is `former_owner` or
+`former_deputy` in place of `owner` or `deputy`. In every case, the time stands until someone
+reschedules it.
 
 Opening a deal, closing one or changing a company's parent gets 409 `deputy_cannot_own` if a deputy's
 later deal would then win them a company that they covered. If that deal is already open, close it first.
@@ -123,6 +124,7 @@ only tested.
 | An offer has only its host's free times, and starts with the earliest. It's the deputy's just when the owner can't meet within their `max_wait_days` and the deputy can meet sooner | That it goes on to list all that the search found |
 | A booking or a rescheduling has the chosen time and host and the rightful owner. The host is free, and is the owner or a deputy who may cover then. Any such choice passes the check of host and time | That nothing else refuses a valid booking |
 | A handover gives a meeting to its new owner just when they were found to be free, and an upcoming meeting that's marked has the status `needs_rescheduling` | Finding out who's free, when meetings compete for a time |
+| Any other upcoming meeting is `booked` if its host's saved hours cover all of it and none of their absences touches it, and otherwise `needs_rescheduling` | That lists, filters and reports go by that status |
 | A territory change does to each meeting just what its reported `before` and `after` say, and changes no other | That every upcoming meeting is reported, in the right one of the three lists, and that a preview gives the same report |
 
 **Checked on every change**, which isn't saved otherwise, but not proved:

@@ -4,6 +4,7 @@ import tzdata
 import server/store
 import ./calendar { Calendar }
 import ./names { Name }
+import ./offers
 import ./ownership { Ownership }
 import ./slots { Quarter, Slot }
 import ./state { State }
@@ -58,7 +59,7 @@ spec fn is_at_work(state: State, id: Str, slot: Slot) -> Bool {
   Calendar { zone, hours: rep.hours, absences }.has_room(slot)
 }
 
-// This isn't stored, so that it follows the clock and the host's absences.
+// This isn't stored, so that it follows the clock, and the host's absences and hours.
 pub fn Meeting.status(self, state: State, now: Moment) -> Status {
   // A meeting that waits for its new owner never looks settled.
   claim if @is_upcoming(now) and @host_role.is_former { result is :needs_rescheduling }
@@ -71,7 +72,9 @@ pub fn Meeting.status(self, state: State, now: Moment) -> Status {
   if @canceled_by is not none { return :canceled }
   if @slot.start <= now { return :past }
   is_host_away = state.absences.all().under(@host).any(row => row.value().overlaps(@slot))
-  if is_host_away or @host_role.is_former { :needs_rescheduling } else { :booked }
+  if is_host_away or @host_role.is_former { return :needs_rescheduling }
+  is_host_working = offers.stored_rep(state, @host).empty_calendar().is_free(@slot)
+  if is_host_working { :booked } else { :needs_rescheduling }
 }
 
 pub data MeetingIndexes {

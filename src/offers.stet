@@ -1,7 +1,6 @@
 // Whose times a customer is offered: the owner's, or a deputy's when the wait is too long.
 import error
 import json { Json }
-import tzdata
 import ./calendar { Calendar }
 import ./meetings
 import ./reps { Rep }
@@ -118,10 +117,8 @@ pub fn calendar_for(state: State, rep: Str, wish: Wish) -> Calendar {
 
 // Returns a calendar that's right for slots that lie between `from` and `until`.
 pub fn calendar_of(state: State, id: Str, from: Moment, until: Moment) -> Calendar {
-  rep = stored_rep(state, id)
   Calendar {
-    zone: tzdata.load(rep.time_zone) else panic("a ZoneName is a known zone"),
-    hours: rep.hours,
+    ..stored_rep(state, id).empty_calendar(),
     absences: state.absences.all().under(id).values().filter(absence => absence.end > from),
     booked: meetings.booked_quarters(state.meetings, id, from, until),
   }

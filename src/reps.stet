@@ -1,7 +1,7 @@
 // The sales representatives.
 import json { Json }
 import tzdata
-import ./calendar { Shift }
+import ./calendar { Calendar, Shift }
 import ./names { Name }
 
 // Managers choose these, so that a territory plan is easy to read.
@@ -25,3 +25,8 @@ pub data Rep is Json {
 
 // Returns how long a customer may wait for this representative before their deputy is offered.
 pub fn Rep.max_wait(self) -> Duration { 24h * @max_wait_days }
+
+// Returns their working hours, without any absences or meetings.
+pub fn Rep.empty_calendar(self) -> Calendar {
+  Calendar { zone: tzdata.load(@time_zone) else panic("a ZoneName is a known zone"), hours: @hours }
+}
