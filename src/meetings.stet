@@ -1,11 +1,11 @@
 // Meetings. The owner is whose account it is, and the host is who attends.
 import json { Json }
-import tzdata
 import server/store
 import ./calendar { Calendar }
 import ./names { Name }
 import ./offers
 import ./ownership { Ownership }
+import ./reps
 import ./slots { Quarter, Slot }
 import ./state { State }
 
@@ -54,7 +54,7 @@ pub Status is Json
 // Whether a representative's saved hours cover all of a slot, and no absence of theirs touches it.
 spec fn is_at_work(state: State, id: Str, slot: Slot) -> Bool {
   rep = state.reps.row(id) else return false
-  zone = tzdata.load(rep.time_zone) else return false
+  zone = reps.zones.get(rep.time_zone) else return false
   absences = state.absences.all().under(id).values()
   Calendar { zone, hours: rep.hours, absences }.has_room(slot)
 }

@@ -1,6 +1,7 @@
 // The sales representatives.
 import json { Json }
 import tzdata
+import zone { Zone }
 import ./calendar { Calendar, Shift }
 import ./names { Name }
 
@@ -11,6 +12,10 @@ pub type RepId = Text
 
 pub type ZoneName = Text
   where tzdata.load(it) is not none, "must be a time zone, such as Europe/Berlin"
+
+// These are parsed at build time, since a list of meetings needs a zone for each one's status.
+pub const zones: Map<Text, Zone> =
+  Map.of(tzdata.names(), name => (name, tzdata.load(name) else panic("that's a known zone")))
 
 pub type Hours = List<Shift> where it.size <= 50
 pub type WaitDays = Int where 0 <= it <= 365
@@ -28,5 +33,13 @@ pub fn Rep.max_wait(self) -> Duration { 24h * @max_wait_days }
 
 // Returns their working hours, without any absences or meetings.
 pub fn Rep.empty_calendar(self) -> Calendar {
-  Calendar { zone: tzdata.load(@time_zone) else panic("a ZoneName is a known zone"), hours: @hours }
+  Calendar { zone: zones.get(@time_zone) else panic("a ZoneName is a known zone"), hours: @hours }
+}
+
+test "every time zone is the one that its name stands for" {
+  noon = Moment.from_seconds(1_800_014_400)
+  for name in tzdata.names() {
+    rep = Rep { name: "Ann", time_zone: name, hours: [] }
+    expect rep.empty_calendar().zone.to_local(noon) == tzdata.load(name)?.to_local(noon)
+  }
 }
