@@ -14,6 +14,7 @@ None.
 7. Only managers change what decides an account's owner.
 8. A meeting whose new owner can't attend stays marked until its owner hosts it or it's rescheduled.
 9. An upcoming meeting never shows as booked while its host is away or not working at that time.
+10. Changing someone's hours never alters a promised time, or who owns an account.
 
 ## Other rules
 - One server is for one sales team, and every user sees all of its data. Representatives aren't users.

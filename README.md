@@ -110,6 +110,8 @@ The proofs trust the libraries for the store and for time zones, and are about c
 - A change to the territories, a deal or an existing company books no meeting, and changes nothing of
   one but its owner, rule and host. So no booking, a deputy's included, changes a territory, a
   deal or an existing company.
+- A change to a representative, such as new hours, changes no meeting, territory, deal or existing
+  company.
 - Unless it's rescheduled, a meeting stays with its host or passes to its owner. If it has a new owner
   who doesn't host it, it's marked until its owner does, or it's rescheduled.
 - No representative, company or deal is removed, and a deal only ever changes by closing.

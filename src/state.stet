@@ -42,6 +42,13 @@ pub State is saved_state.Stored {
     is_allowed = tx.role >= Role.manager.rank or (are_owners_unchanged and are_reps_unchanged)
     tx.guard_rule("only managers change what decides ownership", is_allowed)
 
+    are_meetings_unchanged = after.meetings.all_changes(before.meetings, (_, _, _) => false)
+    kept_reps_apart = tx.keeps_rule(
+      "a change to a representative changes no meeting, and no account's owner",
+      are_reps_unchanged or (are_meetings_unchanged and are_owners_unchanged),
+    )
+    proved require kept_reps_apart
+
     are_only_reassigned = after.meetings.all_changes(before.meetings, (_, was, now) => {
       earlier = was else return false
       meeting = now else return false

@@ -83,6 +83,26 @@ test "only managers change what decides ownership" {
   }) == rule
 }
 
+test "a change to a representative changes no meeting, and no account's owner" {
+  rule = "a change to a representative changes no meeting, and no account's owner"
+  var before = office()
+  before.reps.put("di", some_rep)
+  for other_edit in ["none", "meeting", "plan", "deal", "company"] {
+    broken = broken_rule_from(before, state => {
+      state.reps.put("di", Rep { ..some_rep, time_zone: "Asia/Tokyo" })
+      match other_edit {
+        "meeting" => postpone(edit state, is_recorded: true)
+        "plan" => state.plans.put(2, plan_for("ann"))
+        "deal" => state.deals.put("d2", deal_with("zeta"))
+        "company" => _ = state.companies.update("zeta", it => { it.employees = 1 })
+        else => {}
+      }
+    })
+
+    expect broken == if other_edit == "none" { "" } else { rule }
+  }
+}
+
 type Tampering = cancel | postpone | book | change_company | change_contact
 
 test "a change of ownership changes nothing of a meeting but its owner, rule and host" {
