@@ -35,3 +35,16 @@ test "a name or an alias belongs to one company, however it's spelled" with scen
     expect boss.patch("/companies/{zeta}", `{"employees":-1}`).status() == 400
   })
 }
+
+test "a search finds a name without its accents or its hyphen" with scenarios {
+  with_server(() => {
+    boss = log_in("boss")
+    for name in ["Nestlé", "Wal-Mart", "Müller"] { _ = add_company(boss, name, "DE") }
+    for (like, name) in [("Nestle", "Nestlé"), ("Walmart", "Wal-Mart"), ("Muller", "Müller")] {
+      found = boss.get("/companies?like={like}")
+      expect found.int_at("items.size") == 1 and found.text_at("items.0.name") == name
+    }
+
+    expect boss.get("/companies?like=Mueller").int_at("items.size") == 0
+  })
+}

@@ -65,6 +65,28 @@ test "a branch's likely parent is suggested, however many names begin alike" wit
   })
 }
 
+test "a name with other accents is another company, but is suggested" with scenarios {
+  with_server(() => {
+    (boss, sam) = open_office()
+    nestle = add_company(boss, "Nestlé", "DE")
+    bank = add_company(boss, "Societe Generale", "DE")
+    _ = boss.patch("/companies/{bank}", `{"aliases":["Crédit du Nord"]}`)
+    for (entered, known) in [
+      ("Nestle", nestle),
+      ("Nestle France", nestle),
+      ("Société Générale Lyon", bank),
+      ("Credit du Nord Lille", bank),
+    ] {
+      reply = ask(sam, prospect(entered, "FR"))
+      expect reply.text_at("ownership.owner") == "bo" and not reply.contains("company_id")
+      expect reply.int_at("lookalikes.size") == 1 and reply.text_at("lookalikes.0.id") == known
+    }
+
+    expect scenes.book_at(sam, prospect("Nestle", "FR"), "bo", "03-02T10:00").text_at("company")
+      != nestle
+  })
+}
+
 test "a deputy is offered only if the wait is too long and they're free sooner" with scenarios {
   with_server(() => {
     (boss, sam) = open_office()
