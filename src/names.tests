@@ -21,6 +21,32 @@ test "a name with another letter, digit or accent is another one" {
   expect Set.of(names.map(name => key(name))).size == names.size
 }
 
+test "no accent on a Latin letter changes how a name begins, though it makes another name" {
+  for letter in all_of("L").filter(it => unicode.script(it) is :latin) {
+    split = unicode.nfd("{letter}")
+    if split.char_count() == 1 { continue }
+    bare = "{split.char_list()[0]}"
+    for accented in ["{letter}", split] {
+      (name, plain) = ("{accented}b c{accented}", "{bare}b c{bare}")
+      expect (name, brand(name), beginnings(name)) == (name, brand(plain), beginnings(plain))
+      expect key(name) != key(plain)
+    }
+  }
+}
+
+test "other letters, and the marks of other scripts, aren't guessed at" {
+  (a, b) = each(
+    ("Ørsted", "Orsted"),
+    ("Łodz", "Lodz"),
+    ("Müller", "Mueller"),
+    ("Aй", "Aи"),
+    ("ガス", "カス"),
+    ("άλφα", "αλφα"),
+    ("कु", "क"),
+  )
+  expect brand(a) != brand(b) and beginnings(a) != beginnings(b)
+}
+
 test "every name has a first word" (name: Name) { expect brand(name) == beginnings(name)[0] }
 
 test "so has one that's only control characters and a dot" {

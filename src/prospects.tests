@@ -6,7 +6,11 @@ fn shared_words(a: [Text], b: [Text]) -> Int {
   count
 }
 
-test "an offer suggests the ten closest names in other families" (seed: Int) {
+fn accented(word: Str) -> Text {
+  word.replace("e", "é").replace("O", "Ö").replace("n", "n\u{303}")
+}
+
+test "an offer suggests the ten closest names in other families, accents aside" (seed: Int) {
   vocabulary: List<Text> = ["Red", "Oak", "Bank"]
   var rng = random.new(seed), all = Companies.new()
   known = List.filled_by(
@@ -16,8 +20,9 @@ test "an offer suggests the ten closest names in other families" (seed: Int) {
 
   for index, words in known {
     above = rng.below(100)
+    spelled = words.map(word => if rng.below(3) == 0 { accented(word) } else { word })
     all.put(index.zero_pad(2), Company {
-      name: (if rng.below(4) == 0 { "The " } else { "" }) + words.join(" "),
+      name: (if rng.below(4) == 0 { "The " } else { "" }) + spelled.join(" "),
       location: "DE",
       employees: 9,
       parent: if above < index { above.zero_pad(2) } else { none },

@@ -1,4 +1,5 @@
-import server/scenarios
+import random
+import server/scenarios { TestClient }
 import ../scenes { add_company, log_in, set_parent, with_server }
 
 test "a family has every branch at any depth, and can't loop" with scenarios {
@@ -46,5 +47,67 @@ test "a search finds a name without its accents or its hyphen" with scenarios {
     }
 
     expect boss.get("/companies?like=Mueller").int_at("items.size") == 0
+  })
+}
+
+// A name as it's typed, with the bare letters of its first word and of all of it.
+data Sample { typed: Text, first_word: Text, whole: Text }
+
+fn sample(edit rng: random.Rng) -> Sample {
+  var typed = "", bare = ""
+  for _ in 0..=rng.below(3) {
+    (letters, spellings) =
+      [("ne", ["ne", "Né", "n\u{303}e"]), ("mu", ["MU", "mü", "mứ"])][rng.below(2)]
+    gap = ["", " ", "-"][rng.below(3)]
+    typed.add(spellings[rng.below(3)] + gap)
+    bare.add(letters + gap.replace("-", " "))
+  }
+
+  Sample { typed, first_word: bare.cut(' ').0, whole: bare.replace(" ", "") }
+}
+
+data Found { id: Text }
+data FoundPage is json.Json { items: List<Found>, next: Text? }
+
+// Follows the cursors to the end, and returns the ids on each page.
+fn pages_like(user: TestClient, name: Str, limit: Int) -> List<List<Text>> {
+  var pages = List<List<Text>>(), cursor = "nonsense"
+  loop {
+    reply = user.get("/companies?like={name.percent_encode()}&limit={limit}&cursor={cursor}")
+    page = json.try_decode<FoundPage>(reply.body) else panic("that's a page")
+    pages.push(page.items.map(it => it.id))
+    cursor = page.next else return pages
+  }
+}
+
+test "a search lists each company with the same first word or whole name once, accents aside" (
+  seed: Int,
+) with scenarios {
+  set_time_limit(5m)
+  with_server(() => {
+    boss = log_in("boss")
+    var rng = random.new(seed), known = List<(Text, List<Sample>)>()
+    for _ in 0..20 {
+      samples = List.filled_by(1 + rng.below(2), _ => sample(edit rng))
+      aliases = samples[1..].map(it => it.typed)
+      company = json.object().put("name", samples[0].typed).put("aliases", aliases)
+      reply = boss.post("/companies", company.put("location", "DE").put("employees", 9).finish())
+      if reply.status() == 201 {
+        known.push((reply.text_at("id"), samples))
+      } else {
+        expect reply.text_at("error") == "name_taken"
+      }
+    }
+
+    for _ in 0..10 {
+      (asked, limit) = (sample(edit rng), 1 + rng.below(6))
+      alike = known.filter(((_, samples)) => {
+        samples.any(it => it.first_word == asked.first_word or it.whole == asked.whole)
+      })
+
+      pages = pages_like(boss, asked.typed, limit)
+      expect pages.flat_map(it => it) == alike.map(it => it.0)
+      expect pages.size == max(alike.size.ceil_div(limit), 1) and pages.all(it => it.size <= limit)
+    }
   })
 }
