@@ -23,6 +23,8 @@ None.
 - Company names and aliases are compared without case, spaces or punctuation, and no company can be
   given another's. If saved data has two that match, the one that's spelled as entered is meant, or
   else the older.
+- Lookalikes and a search's first word skip a leading "The". Since they ignore accents, they skip "Thé"
+  too.
 - For a company that's on record, the saved location and size count, and not those entered.
 - A location's code is checked for its form only. A country covers its regions.
 - Nothing is offered or booked before there's a territory plan.
@@ -68,7 +70,6 @@ None.
 - A new branch is recognized by the `parent` that the assistant gives. Similar names are suggested,
   but never linked by themselves. A branch that's booked without a parent is its own customer until a
   manager links it, which hands its meetings over.
-- Accents tell companies apart, so Nestle isn't Nestlé.
 - If the clock was fast during a handover, a meeting that only looked past keeps its old owner, which
   is the one exception to rule 2. No job mends that. The operator saves the plan again.
 - Assistants are trusted not to fill the store. By booking and canceling, one could use up the quota

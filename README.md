@@ -71,7 +71,7 @@ with the same `Idempotency-Key` header is done only once.
 | `GET /meetings/:id`, `POST /meetings/:id/cancel` | |
 | `POST /reps/:rep/absences` | `start`, `end` |
 | `GET /reps/:rep/absences`, `DELETE /reps/:rep/absences/:id` | |
-| `GET /companies` | `like?`, which keeps the names with the same first word |
+| `GET /companies` | `like?`, which keeps those with a name or an alias that has the same first word, or that an offer would take for it, accents aside |
 | `GET /companies/:id` | nothing. It also shows the family and the owner |
 | `GET /reps`, `GET /territories`, `GET /deals`, `POST /logout` | |
 | `POST /password` | `old_password`, `new_password` |
@@ -90,6 +90,10 @@ A **prospect** has `company`, `location`, `employees` and `parent?`, which is a 
 company is saved with its first booking. An offer lists up to ten `lookalikes`, which are the companies
 in other families whose names begin most like the prospect's. If one is its parent, ask again with
 that id.
+
+**Accents** are ignored in lookalikes and in `like`, but still tell companies apart. So Nestle is a new
+company, with Nestlé suggested. An accent is a mark that Unicode can split from a Latin letter, and
+nothing else is guessed at: o doesn't find ø, and Mueller doesn't find Müller.
 
 A **meeting** has an owner in its `ownership`, and a `host` who attends. Its `status` is `booked`,
 `needs_rescheduling`, `past` or `canceled`. It needs rescheduling for as long as its host is away, or

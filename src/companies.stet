@@ -22,6 +22,7 @@ pub data CompanyIndexes {
   // This can't be unique, since saved data may have both a Wal-Mart and a Walmart. `State.rules`
   // lets no more such pairs arise.
   name: store.Index<Text>,
+  search_key: store.Index<Text>,
   brand: store.Index<Text>,
   beginning_and_word_count: store.Index<(Text, Int)>,
   parent: store.Index<Text>,
@@ -35,6 +36,7 @@ pub CompanyIndexes is store.Indexes<Text, Company> {
 
     for name in company.all_names() {
       @name.add(names.key(name))
+      @search_key.add(names.search_key(name))
       @brand.add(names.brand(name))
       word_count = names.words_after_the(name).size
       for beginning in names.beginnings(name) {
@@ -66,6 +68,15 @@ pub fn named(companies: Companies, name: Str) -> Text? {
   )
 
   exact else found.first()
+}
+
+// Returns the first `limit` ids after `after` of the companies that have a name or an alias with
+// the same first word as this one, or that's the same as a whole. Accents don't count.
+pub fn like(companies: Companies, name: Str, after: Text?, limit: Size) -> List<Text> {
+  by_word = companies.all_with_key(it => it.brand, names.brand(name))
+  by_whole = companies.all_with_key(it => it.search_key, names.search_key(name))
+  ids = by_word.after(after).limit(limit).keys() + by_whole.after(after).limit(limit).keys()
+  Set.of(ids).keys().sorted().first_items(limit)
 }
 
 // Returns whether a change gives this company a name or an alias that another company has.

@@ -26,8 +26,25 @@ fn words(name: Str) -> List<Text> {
 // written as both Wal Mart and Walmart.
 pub fn key(name: Str) -> Text { words(name).join("") }
 
+// Drops the marks on Latin letters. Those of other scripts stay, since they can be whole vowels.
+fn without_accents(word: Str) -> Text {
+  if word.is_ascii() { return word }
+  var bare = "", is_on_latin = false
+  for char in unicode.nfd(word).chars {
+    is_mark = unicode.category(char) is :nonspacing_mark
+    if not is_mark { is_on_latin = unicode.script(char) is :latin }
+    if not (is_mark and is_on_latin) { bare.push_char(char) }
+  }
+
+  bare
+}
+
+// This and the functions below ignore accents, so they're for finding companies, and not for
+// telling them apart.
+pub fn search_key(name: Str) -> Text { without_accents(key(name)) }
+
 pub fn words_after_the(name: Str) -> List<Text> {
-  all = words(name)
+  all = words(name).map(word => without_accents(word))
   if all.size > 1 and all[0] == "the" { copy all[1..] } else { all }
 }
 
@@ -44,3 +61,4 @@ expect key(each("Acme, Inc.", "  ACME   inc", "acme-inc", "Ａcme I.N.C.")) == "
 expect key("Müller") != key("Muller") and key("+++") != key("&")
 expect brand(each("Acme", "Acme Lyon", "The ACME Group", "Acme™ Lyon")) == "acme"
 expect beginnings("The Wal-Mart Stores") == ["wal", "walmart", "walmartstores"]
+expect search_key("Crédit-Agricole") == "creditagricole" and brand("Thé Vert") == brand("The Vert")

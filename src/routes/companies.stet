@@ -4,7 +4,7 @@ import format { Flat }
 import json { Json }
 import server/http { Created, Reply, Request, Response, SignedIn, Staff }
 import server/verbs { Verbs }
-import ../companies { Company }
+import ../companies { Companies, Company }
 import ../deputies
 import ../handover
 import ../names
@@ -29,15 +29,22 @@ pub fn view(id: Str, company: Company) -> CompanyView { CompanyView { id, compan
 data Search is http.Query { like: names.Name?, cursor: Text = "", limit: PageSize = 50 }
 
 fn list(_: SignedIn<Text>, request: Request, search: Search) -> Listing<CompanyView> {
-  database.read(request, state => {
-    listing(match search.like {
-      some(name) => state.companies
-        .all_with_key(it => it.brand, names.brand(name))
-        .page(search.cursor, search.limit, (id, company) => view(id, company))
-      none =>
-        state.companies.all().page(search.cursor, search.limit, (id, company) => view(id, company))
-    })
+  database.read(request, state => match search.like {
+    some(name) => page_like(state.companies, name, search.cursor, search.limit)
+    none => listing(
+      state.companies.all().page(search.cursor, search.limit, (id, company) => view(id, company))
+    )
   })
+}
+
+// The store can't page through two indexes at once, so this cursor is the last id that was shown.
+// As in the other lists, anything else gets the first page.
+fn page_like(all: Companies, name: Str, cursor: Str, limit: PageSize) -> Listing<CompanyView> {
+  ids = companies.like(all, name, if all.has(cursor) { cursor } else { none }, limit + 1)
+  Listing {
+    items: ids.first_items(limit).map(id => view(id, companies.stored(all, id))),
+    next: if ids.size > limit { ids[limit - 1] } else { none },
+  }
 }
 
 data CompanyDetail is Json {
