@@ -65,3 +65,26 @@ test "a change is refused if it would do something other than what was previewed
     expect boss.put(path, plan).text_at("error") == "preview_outdated"
   })
 }
+
+test "a mistyped check is refused by name, and doesn't apply the plan" with scenarios {
+  with_server(() => {
+    (boss, sam) = open_office()
+    id = book_at(sam, prospect("Acme", "DE"), "ann", "03-02T09:00").text_at("id")
+    (plan, before) = (plan_json("bo", "bo"), sam.get("/meetings/{id}").body)
+    checked = "fingerprint={boss.post("/territories/preview", plan).text_at("fingerprint")}"
+    for (query, name) in [
+      ("fingerprnt=x", "fingerprnt"),
+      ("dry_run=true", "dry_run"),
+      ("{checked}&force=1", "force"),
+    ] {
+      refused = boss.put("/territories?{query}", plan)
+      expect refused.status() == 400 and refused.text_at("error") == "unknown_name"
+      expect refused.text_at("message").contains(name)
+      expect sam.get("/territories").body == plan_json("ann", "bo")
+      expect sam.get("/meetings/{id}").body == before
+    }
+
+    expect boss.put("/territories?{checked}", plan).status() == 200
+    expect sam.get("/meetings/{id}").text_at("host") == "bo"
+  })
+}
