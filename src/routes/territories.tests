@@ -88,3 +88,50 @@ test "a mistyped check is refused by name, and doesn't apply the plan" with scen
     expect sam.get("/meetings/{id}").text_at("host") == "bo"
   })
 }
+
+test "a plan is applied only with no query, or with nothing but its own fingerprint"
+    with scenarios {
+  set_time_limit(5m)
+  with_server(() => {
+    (boss, _) = open_office()
+    plan = plan_json("bo", "bo")
+
+    // Each part of a query, with the name that it has to be refused for.
+    parts: List<(Text, Text?)> = [
+      ("", none),
+      ("fingerprint=RIGHT", none),
+      ("%66ingerprint=wrong", none),
+      ("fingerprint", none),
+      ("Fingerprint=RIGHT", "Fingerprint"),
+      ("fingerprints=RIGHT", "fingerprints"),
+      ("fingerprint%5B%5D=RIGHT", "fingerprint[]"),
+      ("fingerprint%3DRIGHT", "fingerprint="),
+      ("+fingerprint=RIGHT", " fingerprint"),
+      ("?fingerprint=RIGHT", "?fingerprint"),
+      ("a=1;fingerprint=RIGHT", "a"),
+      ("preview", "preview"),
+      ("limit=", "limit"),
+      ("pr%C3%BCfen=1", "prüfen"),
+      ("%FF=1", "\u{fffd}"),
+      ("=RIGHT", ""),
+    ]
+
+    for first in parts {
+      for second in parts {
+        sent = [first, second].filter(it => it.0 != "")
+        right = boss.post("/territories/preview", plan).text_at("fingerprint")
+        reply = boss.put("/territories?{first.0}&{second.0}".replace("RIGHT", right), plan)
+        is_allowed = sent.is_empty() or sent.map(it => it.0) == ["fingerprint=RIGHT"]
+        expect (reply.status() == 200) == is_allowed
+
+        // A fingerprint stands for the plan's version too, so it shows whether one was saved.
+        expect (boss.post("/territories/preview", plan).text_at("fingerprint") != right)
+          == is_allowed
+        if sent.filter_map(it => it.1).first() is some(name) {
+          expect reply.status() == 400 and reply.text_at("error") == "unknown_name"
+          expect reply.text_at("message").contains(name)
+        }
+      }
+    }
+  })
+}
