@@ -15,6 +15,7 @@ None.
 8. A meeting whose new owner can't attend stays marked until its owner hosts it or it's rescheduled.
 9. An upcoming meeting never shows as booked while its host is away or not working at that time.
 10. Changing someone's hours never alters a promised time, or who owns an account.
+11. A refused request changes nothing.
 
 ## Other rules
 - One server is for one sales team, and every user sees all of its data. Representatives aren't users.
@@ -27,6 +28,7 @@ None.
   too.
 - For a company that's on record, the saved location and size count, and not those entered.
 - A location's code is checked for its form only. A country covers its regions.
+- Only `PUT /territories` refuses a query parameter that it doesn't know. Other routes ignore one.
 - Nothing is offered or booked before there's a territory plan.
 - Meetings start on a quarter-hour, and last a multiple of 15 minutes, up to 8 hours. Rescheduling
   keeps the length.

@@ -82,7 +82,7 @@ with the same `Idempotency-Key` header is done only once.
 | `POST /companies`, `PATCH /companies/:id` | `name`, `location`, `employees`, `parent?`, `aliases?` |
 | `POST /deals` | `company`, `title`, `rep?` (the account's owner) |
 | `POST /territories/preview` | `fallback`, and `territories` in order of priority. Each has `name`, `rep`, `locations?` (everywhere), `min_employees?` and `max_employees?` |
-| `PUT /territories` | the same. With a preview's `?fingerprint=`, it's refused if the effects have changed since |
+| `PUT /territories` | the same. With a preview's `?fingerprint=`, it's refused if the effects have changed since. Any other query parameter gets 400 `unknown_name` |
 | `POST /users` | `name`, `password`, `role` (`assistant` or `manager`) |
 | `POST /deals/:id/close`, `GET /users`, `DELETE /users/:id` | |
 

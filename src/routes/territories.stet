@@ -3,6 +3,7 @@ import codec
 import error
 import json { Json }
 import sha256
+import url
 import server/http { Request, Response, SignedIn, Staff }
 import server/verbs { Verbs }
 import ../handover { Effect }
@@ -45,6 +46,7 @@ data Confirmation { fingerprint: Text? }
 Confirmation is http.Query { null_is_none = false }  // An empty fingerprint mustn't skip the check.
 
 fn apply(caller: Staff<Text>, request: Request, confirmed: Confirmation, plan: Plan) -> Response {
+  refuse_other_parameters(request)
   database.write(request, caller, (state, tx) => {
     report = change(edit state, plan, tx.now)
     if confirmed.fingerprint is some(previewed) and previewed != report.fingerprint {
@@ -56,6 +58,14 @@ fn apply(caller: Staff<Text>, request: Request, confirmed: Confirmation, plan: P
 
     http.json_of(200, report)
   })
+}
+
+// The library would ignore these, so a mistyped check would apply the plan unchecked.
+fn refuse_other_parameters(request: Request) {
+  query = request.target().cut('?').1 else return
+  other = url.parse_query(query).first_where(it => it.name != "fingerprint") else return
+  refusal = error.bad_request("isn't a known query parameter", code: "unknown_name")
+  fail error.with_field(refusal, other.name)
 }
 
 fn change(edit state: State, plan: Plan, now: Moment) -> Report {
