@@ -78,3 +78,26 @@ test "a manager can still give a deputy the account by territory, and then a dea
     expect open_deal(boss, acme, "cy").status() == 201
   })
 }
+
+test "a refusal names the deputy, the company and the deal to close" with scenarios {
+  with_server(() => {
+    (boss, _) = open_office()
+    _ = put_rep(boss, "di")
+    _ = boss.put("/territories", plan_json("ann", "bo").replace(`"cy"`, `"di"`))
+    acme = cover_acme(boss)
+    opened = open_deal(boss, acme, "cy")
+    expect opened.status() == 409 and opened.text_at("error") == "deputy_cannot_own"
+    for part in ["cy", "Acme"] { expect opened.text_at("message").contains(part) }
+
+    kaito = add_company(boss, "Kaito", "JP")
+    deal = open_deal(boss, kaito, "cy", "Pilot").text_at("id")
+    linked = set_parent(boss, kaito, acme)
+    expect linked.status() == 409 and linked.text_at("error") == "deputy_cannot_own"
+    for part in ["cy", "Acme", "Pilot", deal[..]] {
+      expect linked.text_at("message").contains(part)
+    }
+
+    expect close_deal(boss, deal).status() == 200 and set_parent(boss, kaito, acme).status() == 200
+    expect owner_of(boss, acme) == "ann" and owner_of(boss, kaito) == "ann"
+  })
+}

@@ -81,10 +81,15 @@ pub fn open_office() -> (TestClient, TestClient) {
   (boss, log_in("sam"))
 }
 
-pub fn open_deal(manager: TestClient, company: Str, rep: Text? = none) -> Reply {
+pub fn open_deal(
+  manager: TestClient,
+  company: Str,
+  rep: Text? = none,
+  title: Str = "Renewal",
+) -> Reply {
   manager.post(
     "/deals",
-    json.object().put("company", company).put("title", "Renewal").put("rep", rep).finish(),
+    json.object().put("company", company).put("title", title).put("rep", rep).finish(),
   )
 }
 
