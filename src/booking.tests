@@ -176,8 +176,18 @@ fn Model.open(edit self, firm: Firm, rep: Person) {
 
 // Expects the reply to a change that would lead to `next`, which only a takeover may stop.
 fn Model.change_accounts(edit self, firm: Firm, next: Accounts, reply: Reply, status: Int) {
-  if @diary.is_takeover(@accounts, next) {
+  covered = @diary.taken_over(@accounts, next)
+  if not covered.is_empty() {
     expect reply.status() == 409 and reply.text_at("error") == "deputy_cannot_own"
+    words = reply.text_at("message").split_in(ascii_set(` ,"()`)).map(it => Text(it))
+    named = @accounts.deals.filter(it => words.has(it.id))
+    expect covered.any(meeting => {
+      winning = next.deals.first_where(it => next.head(it.firm) == next.head(meeting.firm))
+      words.has(meeting.host.name)
+        and words.has(meeting.firm.name)
+        and named == @accounts.deals.filter(it => it == winning)
+    })
+
     return
   }
 

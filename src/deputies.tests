@@ -1,3 +1,4 @@
+import json
 import server/scenarios { TestClient }
 import ./scenes {
   add_absence, add_company, book_at, close_deal, open_deal, open_office, owner_of, plan_json,
@@ -99,5 +100,54 @@ test "a refusal names the deputy, the company and the deal to close" with scenar
 
     expect close_deal(boss, deal).status() == 200 and set_parent(boss, kaito, acme).status() == 200
     expect owner_of(boss, acme) == "ann" and owner_of(boss, kaito) == "ann"
+  })
+}
+
+type Takeover = open_new | link_branch | link_parent | close_older | split_off_older
+
+fn everything(user: TestClient) -> List<Text> {
+  ["/companies", "/deals", "/meetings?from=2027-01-01T00:00:00Z"].map(path => user.get(path).body)
+}
+
+test "every refusal changes nothing, and names just the covered company and the winning deal"
+    with scenarios {
+  set_time_limit(5m)
+  way = each(Takeover.all)
+  odd = each("", ` "{deal}" {title} {company} \ <é> '{`, "\n" + "é".repeat(95))
+  (name, title) = ("Lyon{odd}", "Pilot{odd}")
+  with_server(() => {
+    (boss, _) = open_office()
+    _ = put_rep(boss, "ann", deputy: "cy")
+    _ = add_absence(boss, "ann", "03-01T00:00", "04-01T00:00")
+    head = add_company(boss, "Acme", "DE")
+    sister = add_company(boss, "Sister", "DE", parent: head)
+    lyon = book_at(boss, prospect(name, "FR", head), "cy", "03-01T10:00").text_at("company")
+
+    // Ann's older deal holds the family while Cy's two join it.
+    is_held = way is :close_older | :split_off_older
+    older = if is_held { open_deal(boss, sister, "ann", "Older").text_at("id") } else { "" }
+    other = add_company(boss, "Other", "FR")
+    [deal, spare] = [title[..], "Spare"].map(it => open_deal(boss, other, "cy", it).text_at("id"))
+      else panic("two were opened")
+    if is_held { expect set_parent(boss, other, head).status() == 200 }
+
+    before = everything(boss)
+    renaming = json.object().put("name", "Renamed").put("parent", other).finish()
+    refused = match way {
+      :open_new => open_deal(boss, sister, "cy", "Unsaved")
+      :link_branch => set_parent(boss, other, sister)
+      :link_parent => boss.patch("/companies/{lyon}", renaming)
+      :close_older => close_deal(boss, older)
+      :split_off_older => boss.patch("/companies/{sister}", `{"parent":null}`)
+    }
+
+    expect refused.status() == 409 and refused.text_at("error") == "deputy_cannot_own"
+    expect everything(boss) == before
+    message = refused.text_at("message")
+    expect message.contains("cy") and message.contains(name)
+    for part in [deal, title] { expect message.contains(part) == (way != :open_new) }
+    for part in [spare[..], "Acme", "Sister", "Other", "Older", "Spare", "Unsaved", "Renamed"] {
+      expect not message.contains(part)
+    }
   })
 }

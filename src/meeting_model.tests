@@ -83,9 +83,9 @@ pub fn Diary.status(self, meeting: Promise) -> Text {
   }
 }
 
-// Returns whether someone would gain a firm that they covered, thanks to deals opened since.
-pub fn Diary.is_takeover(self, before: Accounts, after: Accounts) -> Bool {
-  @meetings.any((Promise { firm, host, booked_in_step, is_cover, is_canceled, .. }) => {
+// Returns the covered meetings whose hosts would gain the firm, thanks to deals opened since.
+pub fn Diary.taken_over(self, before: Accounts, after: Accounts) -> List<Promise> {
+  @meetings.filter((Promise { firm, host, booked_in_step, is_cover, is_canceled, .. }) => {
     fair = after.deals.filter(it => it.rep != host or it.opened_in_step < booked_in_step)
     is_cover
       and not is_canceled
