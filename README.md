@@ -103,7 +103,9 @@ a new owner who can't make the promised time, and then its `host_role` is `forme
 reschedules it.
 
 Opening a deal, closing one or changing a company's parent gets 409 `deputy_cannot_own` if a deputy's
-later deal would then win them a company that they covered. If that deal is already open, close it first.
+later deal would then win them a company that they covered. The message gives the deputy's id and that
+company's name. If the deal is already open, it also gives the id and title of that deal, which has to be
+closed first.
 
 ## What's proved, checked and tested
 The proofs trust the libraries for the store and for time zones, and are about calls that return.

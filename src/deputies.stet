@@ -6,23 +6,37 @@ import ./companies { Family }
 import ./ownership { Account, Ownership }
 import ./state { State }
 
+// A deputy, a company that they covered, and their deal that would win it.
+pub data Takeover { deputy: Text, company: Text, deal: Text }
+
 // Call this in any change that may let another deal hold this family.
 pub fn refuse_takeover(before: State, after: State, family: Family) {
-  if is_taken_over(before, after, family) {
-    fail error.conflict(
-      "a deputy's deal would win them an account that they covered, so that deal can't be open",
-      code: "deputy_cannot_own",
-    )
-  }
+  found = takeover(before, after, family) else return
+  refusal = error.conflict(code: "deputy_cannot_own")
+
+  // The change won't be saved, so the message only names what was there before it.
+  covered = companies.stored(before.companies, found.company)
+  values: List<(Text, Text)> = [("deputy", found.deputy), ("company", covered.name)]
+  deal = before.deals.get(found.deal) else fail error.with_sentence(
+    refusal,
+    `{deputy} covered "{company}" as a deputy, and can't be given a deal that would win it`,
+    values,
+  )
+
+  fail error.with_sentence(
+    refusal,
+    `{deputy} covered "{company}" as a deputy, and would win it by the deal "{title}" ({deal}), so close that deal first`,
+    values + [("title", deal.title), ("deal", found.deal)],
+  )
 }
 
-// Returns whether a change lets a deputy's deal win a company that they had covered. `family` is as
-// it stands after the change.
-pub fn is_taken_over(before: State, after: State, family: Family) -> Bool {
-  plan = after.plan() else return false
+// Returns how a change lets a deputy's deal win a company that they had covered, if it does.
+// `family` is as it stands after the change.
+pub fn takeover(before: State, after: State, family: Family) -> Takeover? {
+  plan = try after.plan()
   account = ownership.account_of(after, family)
   Ownership { owner, rule } = ownership.decide(plan, account, is_head: true)
-  :open_deal(winning) = rule else return false
+  :open_deal(winning) = rule else return none
 
   // A deal wins nothing for someone to whom the plan gives the family anyway.
   without_theirs = Account {
@@ -30,7 +44,7 @@ pub fn is_taken_over(before: State, after: State, family: Family) -> Bool {
     open_deals: account.open_deals.filter(it => it.rep != owner),
   }
 
-  if ownership.decide(plan, without_theirs, is_head: true).owner == owner { return false }
+  if ownership.decide(plan, without_theirs, is_head: true).owner == owner { return none }
 
   // This reads the meetings as they were, since a handover turns a deputy who wins into the owner.
   // Ids are compared because they follow the order of events, even if the clock was set back.
@@ -39,9 +53,9 @@ pub fn is_taken_over(before: State, after: State, family: Family) -> Bool {
     covered = before.meetings.all_with_key(it => it.company_and_deputy, (company, owner)).keys()
     if covered.any(meeting => meeting < winning.deal)
         and previous.of_company(before, company).owner != owner {
-      return true
+      return Takeover { deputy: owner, company, deal: winning.deal }
     }
   }
 
-  false
+  none
 }

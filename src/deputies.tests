@@ -103,7 +103,7 @@ test "a refusal names the deputy, the company and the deal to close" with scenar
   })
 }
 
-type Takeover = open_new | link_branch | link_parent | close_older | split_off_older
+type Way = open_new | link_branch | link_parent | close_older | split_off_older
 
 fn everything(user: TestClient) -> List<Text> {
   ["/companies", "/deals", "/meetings?from=2027-01-01T00:00:00Z"].map(path => user.get(path).body)
@@ -112,7 +112,7 @@ fn everything(user: TestClient) -> List<Text> {
 test "every refusal changes nothing, and names just the covered company and the winning deal"
     with scenarios {
   set_time_limit(5m)
-  way = each(Takeover.all)
+  way = each(Way.all)
   odd = each("", ` "{deal}" {title} {company} \ <é> '{`, "\n" + "é".repeat(95))
   (name, title) = ("Lyon{odd}", "Pilot{odd}")
   with_server(() => {

@@ -13,6 +13,7 @@ import ./roles { Role }
 import ./routes/absences
 import ./routes/companies
 import ./routes/deals
+import ./routes/errors
 import ./routes/meetings
 import ./routes/offers
 import ./routes/reps
@@ -57,7 +58,7 @@ pub fn main() {
         port,
         http_config,
         sign_in,
-        http.coded_errors,
+        errors.respond,
         add_routes,
         store: database.upkeep(),
       )

@@ -112,7 +112,7 @@ pub State is saved_state.Stored {
     affected = families_at_stake(before, after)
     tx.guard_rule(
       "a deputy never acquires an account by a deal opened after covering",
-      not affected.any(family => deputies.is_taken_over(before, after, family)),
+      affected.all(family => deputies.takeover(before, after, family) is none),
     )
 
     tx.guard_rule(
