@@ -54,7 +54,8 @@ owner until you do.
 Bodies are JSON, and `?` marks an optional field. Times are RFC 3339, and a location is an ISO 3166
 code such as `DE` or `US-CA`. A list takes `limit` and `cursor`, and returns `items` and the `next`
 cursor. An error is `{"error": code, "message": text}`. A write that's repeated within a day
-with the same `Idempotency-Key` header is done only once.
+with the same `Idempotency-Key` header is done only once, and gets its first reply again, with any
+`status` as it was then.
 
 | For anyone | Takes |
 |-|-|
@@ -147,6 +148,7 @@ plain model that shares none. The same histories compare each preview with what 
 meetings, and generated calendars compare offers and bookings with a plain search. Which meetings pass
 on, when they compete for a time, is compared with a search of every outcome.
 
-**Only tested:** the rest, including sign-in, matching company names, lookalikes and a preview's
-fingerprint. The tests include races and crashes. On the built server, they hand over 10,000 meetings
-and run the longest searches for a free time.
+**Only tested:** the rest, including sign-in, matching company names, lookalikes, `like`, a preview's
+fingerprint, the refusal of other query parameters, what a refusal says and that it changes nothing. The
+tests include races and crashes. On the built server, they hand over 10,000 meetings, mark them all by a
+change of hours, and run the longest searches for a free time.
