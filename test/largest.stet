@@ -1,6 +1,6 @@
 // Fills the built server with as many upcoming meetings as it allows, all of the greatest length
-// and with branches of one family. Then it hands them all over, and checks that they outlast a
-// kill.
+// and with branches of one family. Then it hands them all over, checks that they outlast a kill,
+// and takes away their host's hours.
 import exec
 import json { Json }
 import settings
@@ -15,7 +15,15 @@ pub data Saved is Json { id: Text }
 data Slot { start: Moment }
 data Assignment { host: Text }
 data Effect { slot: Slot, after: Assignment }
-data Report is Json { fingerprint: Text, stay: List<Effect>, move: List<Effect> }
+
+data Report is Json {
+  fingerprint: Text,
+  stay: List<Effect>,
+  move: List<Effect>,
+  needs_rescheduling: List<Effect>,
+}
+
+data Listing is Json { items: List<Saved> }
 
 // Starts the server, and waits until it says that it's ready.
 pub fn start() -> exec.Child {
@@ -77,6 +85,11 @@ fn check_hosted(effects: [Effect], host: Str, starts: [Moment]) {
   if effects.any(it => it.after.host != host) { panic("a meeting has the wrong host") }
 }
 
+fn check_none(api: web.Client, status: Str) {
+  listing = api.get("/meetings?status={status}").parse_json<Listing>()
+  if not listing.items.is_empty() { panic("a meeting has the wrong status") }
+}
+
 fn main() { run(branch_count: 100) }
 
 pub fn run(branch_count: Int) {
@@ -102,5 +115,11 @@ pub fn run(branch_count: Int) {
   server = start()
   _ = api.get("/healthz")  // A read may be retried, which drops the old connections.
   check_hosted(preview(api, "ann").stay, "cy", starts)
+
+  // Each of these filters has to work out every meeting's status.
+  check_none(api, "needs_rescheduling")
+  _ = api.request("/reps/cy", sending("PUT", `{"name":"Rep","time_zone":"UTC","hours":[]}`))
+  check_none(api, "booked")
+  check_hosted(preview(api, "ann").needs_rescheduling, "cy", starts)
   if exec.stop(server, :term, 10s) is not :exited(0) { panic("the server didn't stop cleanly") }
 }
