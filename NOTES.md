@@ -1,7 +1,9 @@
 # Notes
 
 ## Open questions
-None.
+- **Does rule 9 cover a repeated write?** It's taken not to. A repeat with the same `Idempotency-Key` gets
+  the first reply, which may say `booked` though the host's hours or absences have changed since. The
+  alternative is to work out a booking's or a rescheduling's reply afresh each time.
 
 ## Rules that must always hold
 1. Every meeting has exactly one owner, and names the rule that chose that person.

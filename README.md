@@ -133,7 +133,7 @@ only tested.
 | An offer has only its host's free times, and starts with the earliest. It's the deputy's just when the owner can't meet within their `max_wait_days` and the deputy can meet sooner | That it goes on to list all that the search found |
 | A booking or a rescheduling has the chosen time and host and the rightful owner. The host is free, and is the owner or a deputy who may cover then. Any such choice passes the check of host and time | That nothing else refuses a valid booking |
 | A handover gives a meeting to its new owner just when they were found to be free, and an upcoming meeting that's marked has the status `needs_rescheduling` | Finding out who's free, when meetings compete for a time |
-| Any other upcoming meeting is `booked` if its host's saved hours cover all of it and none of their absences touches it, and otherwise `needs_rescheduling` | That lists, filters and reports go by that status |
+| Any other upcoming meeting is `booked` if its host's saved hours cover all of it and none of their absences touches it, and otherwise `needs_rescheduling` | Looking up the host's time zone, and that lists, filters and reports go by that status |
 | A territory change does to each meeting just what its reported `before` and `after` say, and changes no other | That every upcoming meeting is reported, in the right one of the three lists, and that a preview gives the same report |
 
 **Checked on every change**, which isn't saved otherwise, but not proved:
