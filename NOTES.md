@@ -1,9 +1,9 @@
 # Notes
 
 ## Open questions
-- **Does rule 9 cover a repeated write?** It's taken not to. A repeat with the same `Idempotency-Key` gets
-  the first reply, which may say `booked` though the host's hours or absences have changed since. The
-  alternative is to work out a booking's or a rescheduling's reply afresh each time.
+- **Does rule 13 cover a new name or alias?** It's taken not to. Either may make a likeness, but like any
+  other edit it has always given the family's waiting meetings another try, and it still does. An edit
+  of `domains` alone doesn't. The alternative is to try them only when a parent, location or size changes.
 
 ## Rules that must always hold
 1. Every meeting has exactly one owner, and names the rule that chose that person.
@@ -18,6 +18,10 @@
 9. An upcoming meeting never shows as booked while its host is away or not working at that time.
 10. Changing someone's hours never alters a promised time, or who owns an account.
 11. A refused request changes nothing.
+12. A booking never adds a new customer past a listed rival unless the meeting records that answer,
+    even when two are booked at once.
+13. A likeness, a domain or a ruling never by itself changes an owner or a meeting.
+14. A company's preview changes nothing, and shows just what the edit would do.
 
 ## Other rules
 - One server is for one sales team, and every user sees all of its data. Representatives aren't users.
@@ -28,9 +32,21 @@
   else the older.
 - Lookalikes and a search's first word skip a leading "The". Since they ignore accents, they skip "Thé"
   too.
-- For a company that's on record, the saved location and size count, and not those entered.
+- For a company that's on record, the saved location, size and domains count, and not those entered.
+  A malformed `domain` is refused all the same.
+- A domain loses every leading `www.`, however many it has. `domains` and `unrelated_to` keep their
+  order and any repeats.
+- A company's lookalikes go by its own name and domains, and not by its aliases or its relatives'. Other
+  companies are found by their aliases too. So one can be another's rival without the reverse.
+- `unrelated_to` may name any company on record, on any booking. For a rival, only the listed id counts,
+  and not a relative's.
+- A ruling outlasts a link between its two companies, and counts again if they're split. It can be
+  withdrawn meanwhile, but not made again.
 - A location's code is checked for its form only. A country covers its regions.
-- Only `PUT /territories` refuses a query parameter that it doesn't know. Other routes ignore one.
+- Only `PUT /territories` and `PATCH /companies/:id` refuse a query parameter that they don't know. Other
+  routes ignore one, including the two previews.
+- A company's fingerprint is outdated by any other edit of that company, or by a difference in the
+  meetings that would move or need rescheduling.
 - Nothing is offered or booked before there's a territory plan.
 - Meetings start on a quarter-hour, and last a multiple of 15 minutes, up to 8 hours. Rescheduling
   keeps the length.
@@ -43,7 +59,8 @@
 - New hours or a new time zone are never refused for the sake of existing meetings. Only the host's
   hours count for a meeting, and working time is what it is for booking.
 - A new deputy leaves existing meetings as they are.
-- Opening or closing a deal, and editing a company, hand meetings over as a territory change does.
+- Opening or closing a deal, and editing a company, hand meetings over as a territory change does. An
+  edit that sends `domains` and changes nothing else hands none over, not even one that's waiting.
 - A handover takes meetings in the order of booking. Each passes to its new owner if it can, along
   with any that have to make room for it, so two people can swap meetings at the same hour.
 - A meeting that waits for its new owner is tried again at each later handover of its family. It can
@@ -81,3 +98,5 @@
 - A manager may add another manager, whose account outlasts theirs. So check the list of users when a
   manager leaves.
 - Shifts aren't joined. A quarter-hour is working time only if one shift covers all of it.
+- A write that's repeated with the same `Idempotency-Key` gets its first reply. That may say `booked`
+  though the host's hours or absences have changed since, which rule 9 doesn't cover.
