@@ -80,17 +80,22 @@ with the same `Idempotency-Key` header is done only once, and gets its first rep
 | For managers | Takes |
 |-|-|
 | `PUT /reps/:id` | `name`, `time_zone`, `hours`, `deputy?`, `max_wait_days?` (7) |
-| `POST /companies`, `PATCH /companies/:id` | `name`, `location`, `employees`, `parent?`, `aliases?` |
+| `POST /companies`, `PATCH /companies/:id` | `name`, `location`, `employees`, `parent?`, `aliases?`, `domains?` |
 | `POST /deals` | `company`, `title`, `rep?` (the account's owner) |
 | `POST /territories/preview` | `fallback`, and `territories` in order of priority. Each has `name`, `rep`, `locations?` (everywhere), `min_employees?` and `max_employees?` |
 | `PUT /territories` | the same. With a preview's `?fingerprint=`, it's refused if the effects have changed since. Any other query parameter gets 400 `unknown_name` |
 | `POST /users` | `name`, `password`, `role` (`assistant` or `manager`) |
 | `POST /deals/:id/close`, `GET /users`, `DELETE /users/:id` | |
 
-A **prospect** has `company`, `location`, `employees` and `parent?`, which is a company's id. A new
-company is saved with its first booking. An offer lists up to ten `lookalikes`, which are the companies
+A **prospect** has `company`, `location`, `employees`, `domain?` and `parent?`, which is a company's id. A
+new company is saved with its first booking. An offer lists up to ten `lookalikes`, which are the companies
 in other families whose names begin most like the prospect's. If one is its parent, ask again with
 that id.
+
+A company has up to 50 **domains**, and companies may share one. A prospect's `domain` counts, and is
+saved, only if its company is new. A domain is lowercased and loses any leading `www.`. It must then be
+two or more labels of ASCII letters, digits and hyphens, joined by dots, in at most 253 characters, or the
+request gets 400.
 
 **Accents** are ignored in lookalikes and in `like`, but still tell companies apart. So Nestle is a new
 company, with Nestlé suggested. An accent is a mark that Unicode can split from a Latin letter, and

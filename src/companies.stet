@@ -2,11 +2,13 @@
 import json { Json }
 import unicode
 import server/store
+import ./domains { Domain }
 import ./locations { Location }
 import ./names { Name }
 
 pub type Employees = Int where it >= 0
 pub type Aliases = List<Name> where it.size <= 50
+pub type Domains = List<Domain> where it.size <= 50
 
 pub data Company is Json {
   name: Name,
@@ -14,6 +16,7 @@ pub data Company is Json {
   employees: Employees,
   parent: Text? = none,
   aliases: Aliases = [],
+  domains: Domains = [],
 }
 
 fn Company.all_names(self) -> List<Name> { @aliases + [@name] }

@@ -25,10 +25,11 @@ fn set_up_users(name: Str) -> Customer {
   head = add_company(manager, "{name} Holding", "DE")
   branch = add_company(manager, "{name} France", "FR")
   _ = set_parent(manager, branch, head)
+  _ = scenes.set_domains(manager, branch, ["{name}.com", "{name}.fr"])
   _ = manager.post("/deals/{open_deal(manager, head).text_at("id")}/close", "")
   _ = open_deal(manager, branch, name)
 
-  lyon = prospect("{name} Lyon", "FR", branch)
+  lyon = prospect("{name} Lyon", "FR", branch, "{name}.com")
   _ = ask(assistant, lyon)
   kept = book_at(assistant, lyon, name, "03-02T09:00").text_at("id")
   dropped = book_at(assistant, lyon, name, "03-02T10:00").text_at("id")

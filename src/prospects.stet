@@ -1,7 +1,8 @@
 // Matches what an assistant enters about a prospect with the companies on record.
 import error
 import json { Json }
-import ./companies { Companies, Company, Employees }
+import ./companies { Companies, Company, Domains, Employees }
+import ./domains { Domain }
 import ./locations { Location }
 import ./names { Name }
 import ./state { State }
@@ -11,13 +12,14 @@ pub data Prospect is Json {
   location: Location,
   employees: Employees,
   parent: Text? = none,
+  domain: Domain? = none,
 }
 
 // Returns the id of the prospect's company, which is added as `new_id` if it isn't on record. One
 // that's on record is left as it is, so that nobody can steer it to another owner by what they
 // enter.
 pub fn find_or_add(edit state: State, prospect: Prospect, new_id: Str) -> Text {
-  Prospect { company: name, location, employees, parent } = prospect
+  Prospect { company: name, location, employees, parent, domain } = prospect
   if parent is some(parent_id) {
     _ = error.check_field(
       "prospect.parent",
@@ -27,7 +29,8 @@ pub fn find_or_add(edit state: State, prospect: Prospect, new_id: Str) -> Text {
   }
 
   id = companies.named(state.companies, name) else {
-    state.companies.insert(new_id, Company { name, location, employees, parent })
+    domains: Domains = if domain is some(given) { [given] } else { [] }
+    state.companies.insert(new_id, Company { name, location, employees, parent, domains })
     return new_id
   }
 

@@ -5,6 +5,7 @@ import time
 import server/scenarios { Reply, TestClient, anonymous, as_user }
 import ./calendar { Shift }
 import ./companies { Company }
+import ./domains { Domain }
 import ./main
 import ./prospects { Prospect }
 import ./samples { at }
@@ -58,6 +59,10 @@ pub fn set_parent(manager: TestClient, company: Str, parent: Str) -> Reply {
   manager.patch("/companies/{company}", json.object().put("parent", parent).finish())
 }
 
+pub fn set_domains(manager: TestClient, company: Str, domains: [Text]) -> Reply {
+  manager.patch("/companies/{company}", json.object().put("domains", copy domains).finish())
+}
+
 pub fn owner_of(user: TestClient, company: Str) -> Text {
   user.get("/companies/{company}").text_at("ownership.owner")
 }
@@ -95,8 +100,14 @@ pub fn open_deal(
 
 pub fn close_deal(manager: TestClient, id: Str) -> Reply { manager.post("/deals/{id}/close", "") }
 
-pub fn prospect(company: Str, location: Str, parent: Text? = none) -> Prospect {
-  Prospect { company, location, employees: 100, parent }
+pub fn prospect(
+  company: Str,
+  location: Str,
+  parent: Text? = none,
+  domain: Text? = none,
+) -> Prospect {
+  read = domain.map(it => Domain.read(it) else panic("that's a domain"))
+  Prospect { company, location, employees: 100, parent, domain: read }
 }
 
 pub fn ask(user: TestClient, about: Prospect, from: Moment? = none) -> Reply {

@@ -1,6 +1,6 @@
 import random
 import server/scenarios { TestClient }
-import ../scenes { add_company, log_in, set_parent, with_server }
+import ../scenes { add_company, log_in, open_office, set_domains, set_parent, with_server }
 
 test "a family has every branch at any depth, and can't loop" with scenarios {
   with_server(() => {
@@ -34,6 +34,30 @@ test "a name or an alias belongs to one company, however it's spelled" with scen
         .text_at("error")
       == "name_taken"
     expect boss.patch("/companies/{zeta}", `{"employees":-1}`).status() == 400
+  })
+}
+
+test "managers give a company up to 50 domains, which others may share" with scenarios {
+  with_server(() => {
+    (boss, sam) = open_office()
+    added = boss.post(
+      "/companies",
+      `{"name":"Acme","location":"DE","employees":9,"domains":["WWW.Acme.com"]}`,
+    )
+    expect added.json_at("domains") == `["acme.com"]`
+    zeta = add_company(boss, "Zeta", "DE")
+    expect sam.get("/companies/{zeta}").json_at("domains") == "[]"
+
+    most: List<Text> = List.filled_by(49, index => "zeta{index}.de") + ["acme.com"]
+    expect set_domains(sam, zeta, most).status() == 403
+    expect set_domains(boss, zeta, most).status() == 200
+    expect set_domains(boss, zeta, most + ["zeta.com"]).status() == 400
+    expect set_domains(boss, zeta, ["zeta.com", "zeta"]).text_at("field") == "domains[1]"
+
+    expect boss.patch("/companies/{zeta}", `{"employees":1}`).status() == 200
+    scenarios.kill()
+    scenarios.start([])
+    expect sam.get("/companies/{zeta}").json_at("domains") == json.encode(most)
   })
 }
 

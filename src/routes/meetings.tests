@@ -135,3 +135,23 @@ test "all of a meeting's 50 reschedulings stay on record, through a handover and
     }
   })
 }
+
+test "a prospect's domain is saved only if its company is new" with scenarios {
+  with_server(() => {
+    (_, sam) = open_office()
+    for (domain, start, status) in [
+      ("kim@acme.com", "09:00", 400),
+      ("WWW.Acme.com", "09:00", 201),
+      ("acme.de", "10:00", 201),
+      ("acme", "11:00", 400),
+    ] {
+      about = json.object().put("company", "Acme").put("location", "DE").put("employees", 9)
+      inquiry = json.object().object("prospect", about.put("domain", domain))
+      expect sam.post("/offers", inquiry.finish()).status() == if status == 400 { 400 } else { 200 }
+      meeting = inquiry.put("contact", "Kim").put("host", "ann").put("start", at("03-02T{start}"))
+      expect sam.post("/meetings", meeting.finish()).status() == status
+    }
+
+    expect sam.get("/companies").json_at("items.0.domains") == `["acme.com"]`
+  })
+}
