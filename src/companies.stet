@@ -21,6 +21,10 @@ pub data Company is Json {
 
 fn Company.all_names(self) -> List<Name> { @aliases + [@name] }
 
+pub fn Company.is_same_but_for_domains(self, other: Company) -> Bool {
+  self == Company { ..other, domains: @domains }
+}
+
 pub data CompanyIndexes {
   // This can't be unique, since saved data may have both a Wal-Mart and a Walmart. `State.rules`
   // lets no more such pairs arise.

@@ -92,6 +92,34 @@ test "a mark outlasts later handovers, until one finds the owner free" with scen
   })
 }
 
+test "an edit of domains alone hands nothing over, even if it's sent twice" with scenarios {
+  with_server(() => {
+    (boss, sam) = open_office()
+    booked = book_at(sam, prospect("Acme", "DE"), "ann", "03-01T12:00")
+    (id, path) = (booked.text_at("id"), "/companies/{booked.text_at("company")}")
+    clash = book_at(sam, prospect("Zeta", "FR"), "bo", "03-01T12:00").text_at("id")
+
+    // The meeting either waits for Bo, or is hidden from the handover by a fast clock.
+    error_of_clock = each(0h, 4h)
+    scenarios.move_clock(error_of_clock)
+    _ = boss.put("/territories", plan_json("bo", "bo"))
+    scenarios.move_clock(-error_of_clock)
+    _ = sam.post("/meetings/{clash}/cancel", "")
+
+    before = sam.get("/meetings/{id}").body
+    for body in [
+      `{"domains":["acme.com"]}`,
+      `{"domains":["acme.com"]}`,
+      `{"name":"Acme","domains":[]}`,
+    ] {
+      expect boss.patch(path, body).status() == 200 and sam.get("/meetings/{id}").body == before
+    }
+
+    expect boss.patch(path, each(`{}`, `{"employees":1,"domains":["acme.de"]}`)).status() == 200
+    expect summary(sam, id) == "bo bo owner booked"
+  })
+}
+
 test "a meeting that can't pass on doesn't stop two others from being swapped" with scenarios {
   with_server(() => {
     (boss, sam) = open_office()

@@ -49,6 +49,19 @@ pub State is saved_state.Stored {
     )
     proved require kept_reps_apart
 
+    are_companies_unchanged = after.companies.all_changes(before.companies, (_, _, _) => false)
+    are_only_domains_edited = after.companies.all_changes(before.companies, (_, was, now) => {
+      earlier = was else return false
+      company = now else return false
+      company.is_same_but_for_domains(earlier)
+    })
+
+    kept_domains_apart = tx.keeps_rule(
+      "a change of domains alone changes no meeting",
+      are_companies_unchanged or not are_only_domains_edited or are_meetings_unchanged,
+    )
+    proved require kept_domains_apart
+
     are_only_reassigned = after.meetings.all_changes(before.meetings, (_, was, now) => {
       earlier = was else return false
       meeting = now else return false
@@ -159,7 +172,11 @@ fn meetings_at_stake(before: State, after: State, families: [Family], now: Momen
 // Returns the families whose owner could be affected by what a change does to companies and deals,
 // including what's left of any that a company has left.
 fn families_at_stake(before: State, after: State) -> List<Family> {
-  edited = changed_keys(before.companies, after.companies).filter(id => before.companies.has(id))
+  edited = changed_keys(before.companies, after.companies).filter(id => {
+    earlier = before.companies.get(id) else return false
+    not earlier.is_same_but_for_domains(companies.stored(after.companies, id))
+  })
+
   old_heads = edited.map(id => companies.head_of(before.companies, id))
   changed_deals = after.deals.get_all(changed_keys(before.deals, after.deals))
   dealt_with = changed_deals.map(((_, deal)) => deal.company)

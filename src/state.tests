@@ -1,6 +1,7 @@
 // These tests break each rule in `State.rules` on purpose. The routes never do, so nothing else
 // would notice if a rule were weakened or removed.
 import ./companies { Company }
+import ./domains
 import ./meetings { HostRole, Meeting }
 import ./ownership { Ownership }
 import ./samples { at, slot_at }
@@ -101,6 +102,30 @@ test "a change to a representative changes no meeting, and no account's owner" {
 
     expect broken == if other_edit == "none" { "" } else { rule }
   }
+}
+
+test "a change of domains alone changes no meeting" {
+  domain = domains.Domain.read("acme.com") else panic("that's a domain")
+  var before = office()
+  hand_over(edit before, "ann", :former_owner)
+  (is_resized, is_passed_on) = (each(false, true), each(false, true))
+  broken = broken_rule_from(before, state => {
+    _ = state.companies.update("acme", it => it.domains.push(domain))
+    if is_resized {
+      _ = state.companies.update("acme", it => { it.employees = 1 })
+    }
+
+    if is_passed_on {
+      edit_meeting(edit state, it => { it = Meeting { ..it, host: "cy", host_role: :owner } })
+    }
+  })
+
+  expect broken
+    == if is_passed_on and not is_resized {
+      "a change of domains alone changes no meeting"
+    } else {
+      ""
+    }
 }
 
 type Tampering = cancel | postpone | book | change_company | change_contact

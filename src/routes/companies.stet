@@ -73,12 +73,26 @@ fn add(caller: Staff<Text>, request: Request, company: Company) -> Response {
   })
 }
 
-fn change(caller: Staff<Text>, request: Request, id: Str, patch: http.Patch<Company>) -> Response {
+fn change(
+  caller: Staff<Text>,
+  request: Request,
+  id: Str,
+  body: http.Later<json.Doc>,
+  patch: http.Patch<Company>,
+) -> Response {
   database.write(request, caller, (state, tx) => {
+    was = error.found(state.companies.get(id))
+
     // allow(mass-assignment): a manager may change every field of a company.
-    company = patch.applied_to(error.found(state.companies.get(id)))
+    company = patch.applied_to(was)
     before = copy state
     save(edit state, id, company)
+
+    // A handover would try the waiting meetings again, and a domain alone mustn't change a meeting.
+    is_about_domains = company.domains != was.domains or body.read().at("domains").has_value()
+    if is_about_domains and company.is_same_but_for_domains(was) {
+      return http.json_of(200, view(id, company))
+    }
 
     // A company that changes families takes its deals along, which may affect both.
     families = companies.families_of(state.companies, [id, companies.head_of(before.companies, id)])
