@@ -88,14 +88,15 @@ with the same `Idempotency-Key` header is done only once, and gets its first rep
 | `POST /deals/:id/close`, `GET /users`, `DELETE /users/:id` | |
 
 A **prospect** has `company`, `location`, `employees`, `domain?` and `parent?`, which is a company's id. A
-new company is saved with its first booking. An offer lists up to ten `lookalikes`, which are the companies
-in other families whose names begin most like the prospect's. If one is its parent, ask again with
-that id.
+new company is saved with its first booking. An offer lists up to ten `lookalikes`, which are companies
+in other families. Those with an identical domain come first, oldest first, and then those whose names
+begin most like the prospect's. If one is its parent, ask again with that id.
 
 A company has up to 50 **domains**, and companies may share one. A prospect's `domain` counts, and is
 saved, only if its company is new. A domain is lowercased and loses any leading `www.`. It must then be
 two or more labels of ASCII letters, digits and hyphens, joined by dots, in at most 253 characters, or the
-request gets 400.
+request gets 400. gmail.com, outlook.com, hotmail.com and yahoo.com can be saved, but never match. Nor
+does eu.acme.com match acme.com.
 
 **Accents** are ignored in lookalikes and in `like`, but still tell companies apart. So Nestle is a new
 company, with Nestlé suggested. An accent is a mark that Unicode can split from a Latin letter, and

@@ -32,6 +32,7 @@ pub data CompanyIndexes {
   search_key: store.Index<Text>,
   brand: store.Index<Text>,
   beginning_and_word_count: store.Index<(Text, Int)>,
+  domain: store.Index<Text>,
   parent: store.Index<Text>,
 }
 
@@ -49,6 +50,10 @@ pub CompanyIndexes is store.Indexes<Text, Company> {
       for beginning in names.beginnings(name) {
         @beginning_and_word_count.add((beginning, word_count))
       }
+    }
+
+    for domain in company.domains {
+      if not domain.is_free_mail() { @domain.add(domain.name) }
     }
 
     if company.parent is some(parent) { @parent.add(parent) }

@@ -24,3 +24,8 @@ pub Domain is Shown, FromText {
 fn is_label(text: Str) -> Bool {
   not text.is_empty() and text.bytes.all(byte => byte is 'a'..='z' | '0'..='9' | '-')
 }
+
+// Anyone can have an address at these, so sharing one says nothing about two companies.
+pub fn Domain.is_free_mail(self) -> Bool {
+  ["gmail.com", "outlook.com", "hotmail.com", "yahoo.com"].any(it => it == @name)
+}

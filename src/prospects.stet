@@ -1,6 +1,7 @@
 // Matches what an assistant enters about a prospect with the companies on record.
 import error
 import json { Json }
+import server/store
 import ./companies { Companies, Company, Domains, Employees }
 import ./domains { Domain }
 import ./locations { Location }
@@ -45,19 +46,50 @@ pub fn find_or_add(edit state: State, prospect: Prospect, new_id: Str) -> Text {
   id
 }
 
+// What makes companies look alike: a domain, or one of the ways that a name begins.
+pub type Likeness = domain(Text) | beginning(Text)
+
+// Returns a page of the ids of the companies that have a likeness and are wanted. The oldest is
+// first, except that shorter names come before longer ones. Aliases can make a company come up
+// twice.
+pub fn Likeness.page(
+  self,
+  all: Companies,
+  cursor: Str,
+  limit: Int,
+  is_wanted: fn(Str) -> Bool,
+) -> store.Page<Text> {
+  match self {
+    :domain(name) => all
+      .all_with_key(it => it.domain, name).page<Text>(cursor, limit, (id, _) => if is_wanted(id) {
+        id
+      } else {
+        none
+      })
+    :beginning(words) => all
+      .all_by(it => it.beginning_and_word_count)
+      .under(words).page<Text>(cursor, limit, (id, _) => if is_wanted(id) { id } else { none })
+  }
+}
+
+// Returns the ids that `choose` gives for each of a company's likenesses, in the order of
+// lookalikes. Those with a domain come first, by age, and then those whose names begin most alike.
+pub fn in_lookalike_order(company: Company, choose: fn(Likeness) -> List<Text>) -> List<Text> {
+  by_domain = company.domains.flat_map(domain => choose(:domain(domain.name))).sorted()
+  by_name = names.beginnings(company.name).reversed().flat_map(words => choose(:beginning(words)))
+  Set.of(by_domain + by_name).keys()
+}
+
 const max_lookalikes = 10
 
-// Returns the companies of other families whose names begin most like this one's, with shorter
-// names first. They may be relatives that nobody has linked yet.
+// Returns the companies of other families that are most like this one. They may be relatives that
+// nobody has linked yet.
 pub fn lookalikes(all: Companies, id: Str) -> List<Text> {
   family = Set.of(companies.family_of(all, id).members)
-  var found = List<Text>()
-  for beginning in names.beginnings(companies.stored(all, id).name).reversed() {
-    for other in all.all_by(it => it.beginning_and_word_count).under(beginning).keys() {
-      if found.size == max_lookalikes { return found }
-      if not family.has(other) { _ = found.push_unique(other) }
-    }
-  }
+  found = in_lookalike_order(companies.stored(all, id), likeness => {
+    var seen = Set<Text>()
+    likeness.page(all, "", max_lookalikes, other => not family.has(other) and seen.add(other)).items
+  })
 
-  found
+  found.first_items(max_lookalikes)
 }

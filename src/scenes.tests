@@ -118,6 +118,11 @@ pub fn time_at(reply: Reply, path: Str) -> Moment {
   time.parse(reply.text_at(path)) else panic("that's a time")
 }
 
+// Returns the id of each item in a list.
+pub fn ids_at(reply: Reply, path: Str) -> List<Text> {
+  List.filled_by(reply.int_at("{path}.size"), index => reply.text_at("{path}.{index}.id"))
+}
+
 pub fn book_at(user: TestClient, about: Prospect, host: Str, start: Str) -> Reply {
   meeting = json.object().put("prospect", about).put("contact", "Kim").put("host", host)
   user.post("/meetings", meeting.put("start", at(start)).finish())

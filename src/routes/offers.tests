@@ -1,7 +1,8 @@
 import server/scenarios
 import ../samples { at }
 import ../scenes {
-  add_absence, add_company, ask, open_office, prospect, put_rep, time_at, with_server,
+  add_absence, add_company, ask, ids_at, open_office, prospect, put_rep, set_domains, time_at,
+  with_server,
 }
 
 test "a prospect is offered its owner's times, and asking saves nothing" with scenarios {
@@ -62,6 +63,45 @@ test "a branch's likely parent is suggested, however many names begin alike" wit
 
     walmart = add_company(boss, "Wal-Mart", "DE")
     expect ask(sam, prospect("Walmart France", "FR")).text_at("lookalikes.0.id") == walmart
+  })
+}
+
+test "companies that share a domain are suggested first, oldest first" with scenarios {
+  with_server(() => {
+    (boss, sam) = open_office()
+    ids = ["Groupe", "Acme", "Brio", "Kaito"].map(name => add_company(boss, name, "DE"))
+    _ = set_domains(boss, ids[1], ["acme.com"])
+    _ = set_domains(boss, ids[2], ["brio.com", "acme.com", "acme.com"])
+    _ = set_domains(boss, ids[3], ["eu.acme.com", "acme.de"])
+    expect ids_at(ask(sam, prospect("Groupe Acme", "FR", domain: "acme.com")), "lookalikes")
+      == [ids[1], ids[2], ids[0]]
+    expect ids_at(ask(sam, prospect("Nova", "FR", ids[1], "acme.com")), "lookalikes") == [ids[2]]
+
+    // For a company that's on record, only the saved domains count.
+    expect ids_at(ask(sam, prospect("Brio", "FR", domain: "acme.de")), "lookalikes") == [ids[1]]
+  })
+}
+
+test "free mail domains are saved, but never match" with scenarios {
+  with_server(() => {
+    (boss, sam) = open_office()
+    brio = add_company(boss, "Brio", "FR")
+    for domain in ["gmail.com", "outlook.com", "hotmail.com", "yahoo.com", "yahoo.fr"] {
+      expect set_domains(boss, brio, [domain]).text_at("domains.0") == domain
+      expect ask(sam, prospect("Kaito", "JP", domain: domain)).int_at("lookalikes.size")
+        == if domain == "yahoo.fr" { 1 } else { 0 }
+    }
+  })
+}
+
+test "a company that's found by many aliases takes only one of the ten places" with scenarios {
+  with_server(() => {
+    (boss, sam) = open_office()
+    first = add_company(boss, "Nova", "DE")
+    aliases = List.filled_by(12, index => "Nova" + " a".repeat(index + 1))
+    _ = boss.patch("/companies/{first}", json.object().put("aliases", aliases).finish())
+    last = add_company(boss, "Nova" + " b".repeat(20), "DE")
+    expect ids_at(ask(sam, prospect("Nova Paris", "FR")), "lookalikes") == [first, last]
   })
 }
 
