@@ -92,6 +92,10 @@ new company is saved with its first booking. An offer lists up to ten `lookalike
 in other families. Those with an identical domain come first, oldest first, and then those whose names
 begin most like the prospect's. If one is its parent, ask again with that id.
 
+A **rival** is any lookalike, even beyond the ten shown, that has a different owner. An offer's `rivals`
+are the first ten in the order of lookalikes, counting only the first from each family. Each has `id`,
+`name` and `owner`.
+
 A company has up to 50 **domains**, and companies may share one. A prospect's `domain` counts, and is
 saved, only if its company is new. A domain is lowercased and loses any leading `www.`. It must then be
 two or more labels of ASCII letters, digits and hyphens, joined by dots, in at most 253 characters, or the

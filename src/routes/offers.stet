@@ -6,12 +6,16 @@ import ../companies { Company }
 import ../offers { Offer, Wish }
 import ../ownership { Ownership }
 import ../prospects { Prospect }
+import ../rivals { Rival }
 import ../slots { Minutes }
 import ../state { database }
 import ./companies as company_routes
+import ./limits
 import ./paging { PageSize }
 
-pub fn add_routes(edit router: http.Router<Text>) { router.read("POST /offers", make_offer) }
+pub fn add_routes(edit router: http.Router<Text>) {
+  router.with(limits.for_rivals, group => group.read("POST /offers", make_offer))
+}
 
 data Inquiry is Json {
   prospect: Prospect,
@@ -24,6 +28,7 @@ data OfferView is Json {
   company_id: Text?,  // This is none for a company that isn't on record yet.
   company: Company,
   lookalikes: List<company_routes.CompanyView>,
+  rivals: List<Rival>,
   ownership: Ownership,
   offer: Offer,
 }
@@ -41,6 +46,7 @@ fn make_offer(_: SignedIn<Text>, request: Request, inquiry: Inquiry) -> OfferVie
       company_id: if saved.companies.has(id) { id } else { none },
       company: companies.stored(state.companies, id),
       lookalikes: lookalikes.map(((other, company)) => company_routes.view(other, company)),
+      rivals: rivals.of_company(state, id),
       offer: offers.offer(state, decided.owner, wish, inquiry.limit),
       ownership: decided,
     }

@@ -1,0 +1,105 @@
+// A rival is a lookalike with another owner, so it may be one customer that two people are selling
+// to. Rivals aren't stored, so that they follow every change to companies, territories and deals.
+import json { Json }
+import ./companies
+import ./names { Name }
+import ./ownership
+import ./prospects { Likeness }
+import ./state { State }
+import ./territories { Plan }
+
+pub data Rival is Json { id: Text, name: Name, owner: Text }
+
+const max_rivals = 10
+
+// Returns a company's first ten rivals in the order of lookalikes, with only the first of each
+// family.
+pub fn of_company(state: State, id: Str) -> List<Rival> {
+  var finder = Finder(state)
+  finder.rivals_of(state, id)
+}
+
+// A company and its owner. Relatives have the same number as their `family`.
+data Member { id: Text, family: Int, owner: Text }
+
+// The companies of the families that have been read so far.
+type Directory { plan: Plan?, known: Map<Text, Frozen<Member>> = Map() }
+
+fn Directory.member(edit self, state: State, id: Str) -> Frozen<Member> {
+  if @known.get(id) is some(member) { return member }
+  plan = @plan else panic("nothing is offered or booked before there's a plan")
+  relatives = companies.family_of(state.companies, id)
+  owner = ownership.decide(plan, ownership.account_of(state, relatives), is_head: true).owner
+  family = @known.size
+  for relative in relatives.members {
+    @known[relative] = Frozen.of(Member { id: relative, family, owner })
+  }
+
+  @known.get(id) else panic("a company is in its own family")
+}
+
+// The first company of each family that has one likeness, as far as they've been read. They're kept
+// in runs that have one owner, so that a search can skip thousands of its own owner's at once.
+type Group {
+  runs: List<List<Frozen<Member>>> = [],
+  families: Set<Int> = Set(),
+  cursor: Text? = "",  // This is none once they've all been read.
+}
+
+fn Group.add(edit self, take member: Frozen<Member>) {
+  if not @families.add(member.family) { return }
+  if @runs.last()?.first()?.owner != member.owner { @runs.push([]) }
+  @runs[@runs.size - 1].push(member)
+}
+
+fn Group.first_rivals(self, own: Member) -> List<Text> {
+  var found = List<Text>()
+  for run in @runs {
+    if run[0].owner == own.owner { continue }
+    for other in run {
+      found.push(other.id)
+      if found.size == max_rivals { return found }
+    }
+  }
+
+  found
+}
+
+// Finds the rivals of many companies in one State, and reads each family and likeness only once.
+pub type Finder {
+  directory: Directory,
+  groups: Map<Likeness, Group> = Map(),
+  batch_size: Int = 100,
+}
+
+pub fn Finder.new(state: State) -> Finder { Finder { directory: Directory { plan: state.plan() } } }
+
+pub fn Finder.rivals_of(edit self, state: State, id: Str) -> List<Rival> {
+  own = @directory.member(state, id)
+  company = companies.stored(state.companies, id)
+  ranked = prospects.in_lookalike_order(company, likeness => @first_with(state, likeness, own))
+  var found = List<Rival>(), families = Set<Int>()
+  for other in ranked {
+    if found.size == max_rivals { break }
+    member = @directory.member(state, other)
+    if not families.add(member.family) { continue }
+    name = companies.stored(state.companies, other).name
+    found.push(Rival { id: other, name, owner: member.owner })
+  }
+
+  found
+}
+
+// Returns the first rivals that have this likeness. Those of all likenesses together are among
+// them.
+fn Finder.first_with(edit self, state: State, likeness: Likeness, own: Member) -> List<Text> {
+  edit group = @groups.get_or_insert(likeness, Group {})
+  loop {
+    found = group.first_rivals(own)
+    if found.size == max_rivals { return found }
+    cursor = group.cursor else return found
+    page = likeness.page(state.companies, cursor, @batch_size, _ => true)
+    for id in page.items { group.add(@directory.member(state, id)) }
+    group.cursor = page.next
+  }
+}
