@@ -65,7 +65,7 @@ with the same `Idempotency-Key` header is done only once, and gets its first rep
 | For any user | Takes |
 |-|-|
 | `POST /offers` | `prospect`, `minutes?` (30), `from?` (now), `limit?` (50). It saves nothing |
-| `POST /meetings` | the offer's `prospect`, `minutes?` and `from?`, with `host`, `start` and `contact` |
+| `POST /meetings` | the offer's `prospect`, `minutes?` and `from?`, with `host`, `start`, `contact` and `unrelated_to?` |
 | `GET /meetings` | `from?` (now), `owner?`, `host?`, `status?` |
 | `GET /meetings/:id/offer` | `from?`, `limit?`. It offers new times for that meeting |
 | `POST /meetings/:id/reschedule` | `host`, `start`, and the offer's `from?` |
@@ -95,6 +95,11 @@ begin most like the prospect's. If one is its parent, ask again with that id.
 A **rival** is any lookalike, even beyond the ten shown, that has a different owner. An offer's `rivals`
 are the first ten in the order of lookalikes, counting only the first from each family. Each has `id`,
 `name` and `owner`.
+
+A booking may give up to ten companies' ids as `unrelated_to`, which the meeting keeps and shows. An
+otherwise valid booking of a new company without a parent gets 409 `possible_relative`, unless that has
+every id that `rivals` would list at that moment. The message gives the first missing one's name, id and
+owner. Other bookings, and reschedulings, are never refused for this.
 
 A company has up to 50 **domains**, and companies may share one. A prospect's `domain` counts, and is
 saved, only if its company is new. A domain is lowercased and loses any leading `www.`. It must then be

@@ -1,7 +1,7 @@
 // Promising a time to a customer.
 import error
 import ./calendar
-import ./meetings { HostRole, Meeting, Rescheduling }
+import ./meetings { Answer, HostRole, Meeting, Rescheduling }
 import ./names { Name }
 import ./offers { Wish }
 import ./ownership
@@ -42,6 +42,7 @@ pub fn new_meeting(
   state: State,
   company: Str,
   contact: Name,
+  unrelated_to: Answer,
   choice: Choice,
   user: Str,
   now: Moment,
@@ -64,6 +65,7 @@ pub fn new_meeting(
     host: choice.host,
     host_role,
     booked_by: user,
+    unrelated_to,
   }
 }
 

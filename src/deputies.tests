@@ -51,7 +51,7 @@ test "a deputy's later deal can't take over when an older one closes or leaves" 
 test "a deal that's older than the cover still holds a merged family" with scenarios {
   with_server(() => {
     (boss, _) = open_office()
-    japan = add_company(boss, "Acme Japan", "JP")
+    japan = add_company(boss, "Nippon", "JP")
     _ = open_deal(boss, japan, "cy")
     acme = cover_acme(boss)
     expect set_parent(boss, japan, acme).status() == 200 and owner_of(boss, acme) == "cy"

@@ -124,7 +124,7 @@ test "a meeting that can't pass on doesn't stop two others from being swapped" w
   with_server(() => {
     (boss, sam) = open_office()
     ids = [("JP", "cy"), ("DE", "ann"), ("FR", "bo")].map(((location, host)) => {
-      book_at(sam, prospect("Firm {location}", location), host, "03-02T10:00").text_at("id")
+      book_at(sam, prospect("{location} Firm", location), host, "03-02T10:00").text_at("id")
     })
 
     // Bo can only take Cy's meeting if his own goes to Ann, and then he has to take hers.

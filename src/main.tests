@@ -31,10 +31,13 @@ fn set_up_users(name: Str) -> Customer {
 
   lyon = prospect("{name} Lyon", "FR", branch, "{name}.com")
   _ = ask(assistant, lyon)
-  kept = book_at(assistant, lyon, name, "03-02T09:00").text_at("id")
-  dropped = book_at(assistant, lyon, name, "03-02T10:00").text_at("id")
+
+  // The plan above may have handed over another customer's meetings, so each has its own hours.
+  hours = if name == access_test.names[0] { ["09", "10", "11"] } else { ["13", "14", "15"] }
+  kept = book_at(assistant, lyon, name, "03-02T{hours[0]}:00").text_at("id")
+  dropped = book_at(assistant, lyon, name, "03-02T{hours[1]}:00", [head, branch]).text_at("id")
   _ = assistant.post("/meetings/{dropped}/cancel", "")
-  _ = reschedule_to(assistant, kept, name, "03-02T11:00")
+  _ = reschedule_to(assistant, kept, name, "03-02T{hours[2]}:00")
   _ = manager.post("/territories/preview", plan_json("cy", name))
 
   for_managers = "POST PUT PATCH DELETE /* except /login /logout /password /offers /meetings/* /reps/:rep/absences/*"

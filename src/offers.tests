@@ -173,7 +173,10 @@ test "a meeting is booked just when its host is working and isn't away, whoever 
 }
 
 fn can_book(state: State, choice: Choice) -> Bool {
-  _ = booking.new_meeting(state, "acme", "Kim", choice, "sam", moment(-1)) catch _ { return false }
+  _ = booking.new_meeting(state, "acme", "Kim", [], choice, "sam", moment(-1)) catch _ {
+    return false
+  }
+
   true
 }
 

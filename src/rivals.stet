@@ -1,7 +1,9 @@
 // A rival is a lookalike with another owner, so it may be one customer that two people are selling
 // to. Rivals aren't stored, so that they follow every change to companies, territories and deals.
+import error
 import json { Json }
 import ./companies
+import ./meetings { Meeting }
 import ./names { Name }
 import ./ownership
 import ./prospects { Likeness }
@@ -17,6 +19,23 @@ const max_rivals = 10
 pub fn of_company(state: State, id: Str) -> List<Rival> {
   var finder = Finder(state)
   finder.rivals_of(state, id)
+}
+
+// Returns the first listed rival that a new meeting doesn't answer for, if its booking adds a new
+// customer. That's a company that wasn't on record and has no parent.
+pub fn first_unanswered(before: State, after: State, meeting: Meeting) -> Rival? {
+  if before.companies.has(meeting.company) { return none }
+  if companies.stored(after.companies, meeting.company).parent is not none { return none }
+  of_company(after, meeting.company).first_where(it => not meeting.unrelated_to.has(it.id))
+}
+
+pub fn refuse_unanswered(before: State, after: State, meeting: Meeting) {
+  rival = first_unanswered(before, after, meeting) else return
+  fail error.with_sentence(
+    error.conflict(code: "possible_relative"),
+    `this may be a relative of "{name}" ({id}), which {owner} owns, so give that id as the parent or in unrelated_to`,
+    [("name", rival.name), ("id", rival.id), ("owner", rival.owner)],
+  )
 }
 
 // A company and its owner. Relatives have the same number as their `family`.

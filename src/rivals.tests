@@ -1,10 +1,14 @@
 import random
+import tasks
 import server/scenarios
 import ./companies { Company }
 import ./deals { Deal }
 import ./domains { Domain }
 import ./rival_model { Market }
-import ./scenes { add_company, ask, ids_at, open_office, prospect, set_domains, with_server }
+import ./scenes {
+  add_company, ask, book_at, ids_at, open_larger_office, prospect, reschedule_to, set_domains,
+  with_server,
+}
 import ./territories { Territory }
 
 fn id_of(index: Int) -> Text { index.zero_pad(2) }
@@ -56,7 +60,7 @@ test "lookalikes and rivals are a plain search's, whatever a finder has read bef
 test "a rival may lie beyond the ten lookalikes, and those with a domain come first"
     with scenarios {
   with_server(() => {
-    (boss, sam) = open_office()
+    (boss, sam) = open_larger_office()
     novas = List.filled_by(
       13,
       at => add_company(boss, "Nova {at + 1}", if at < 12 { "DE" } else { "JP" }),
@@ -66,10 +70,132 @@ test "a rival may lie beyond the ten lookalikes, and those with a domain come fi
     berlin = ask(sam, prospect("Nova Berlin", "DE"))
     expect ids_at(berlin, "lookalikes") == novas[..10]
     expect berlin.json_at("rivals")
-      == `[{"id":"ID","name":"Nova 13","owner":"cy"}]`.replace("ID", novas[12])
+      == `[{"id":"ID","name":"Nova 13","owner":"di"}]`.replace("ID", novas[12])
 
     paris = prospect("Nova Paris", "FR", domain: "nova.example")
     listed: List<Text> = [novas[11]] + novas[..9]
     for list in ["lookalikes", "rivals"] { expect ids_at(ask(sam, paris), list) == listed }
+    expect book_at(sam, paris, "bo", "03-02T10:00", listed[..9])
+      .text_at("message")
+      .contains(novas[8])
+    expect book_at(sam, paris, "bo", "03-02T10:00", listed).status() == 201
+  })
+}
+
+test "a new customer with a rival's domain is refused, and booked as its branch" with scenarios {
+  with_server(() => {
+    (_, sam) = open_larger_office()
+    acme = book_at(sam, prospect("Acme", "DE", domain: "WWW.Acme.com"), "ann", "03-02T10:00")
+      .text_at("company")
+    groupe = prospect("Groupe Acme", "FR", domain: "acme.com")
+    offered = ask(sam, groupe)
+    expect offered.text_at("ownership.owner") == "bo" and offered.text_at("rivals.0.owner") == "ann"
+    for list in ["lookalikes", "rivals"] { expect ids_at(offered, list) == [acme] }
+
+    refused = book_at(sam, groupe, "bo", "03-02T10:00")
+    expect refused.status() == 409 and refused.text_at("error") == "possible_relative"
+    expect ids_at(sam.get("/companies"), "items") == [acme]
+    expect sam.get("/meetings").int_at("items.size") == 1
+    expect book_at(sam, prospect("Groupe Acme", "FR", acme, "acme.com"), "ann", "03-02T11:00")
+        .status()
+      == 201
+  })
+}
+
+test "a booking has to answer for the rivals of that moment, and its meeting keeps the answer"
+    with scenarios {
+  with_server(() => {
+    (_, sam) = open_larger_office()
+    acme = book_at(sam, prospect("Acme", "DE"), "ann", "03-02T10:00").text_at("company")
+    france = prospect("Acme France", "FR")
+    expect ids_at(ask(sam, france), "rivals") == [acme]
+    japan =
+      book_at(sam, prospect("Acme Japan", "JP"), "di", "03-02T10:00", [acme]).text_at("company")
+
+    expect not book_at(sam, france, "bo", "03-02T10:00").text_at("message").contains(japan)
+    refused = book_at(sam, france, "bo", "03-02T10:00", [acme])
+    expect refused.status() == 409 and refused.text_at("error") == "possible_relative"
+    for part in ["Acme Japan", japan[..], " di "] {
+      expect refused.text_at("message").contains(part)
+    }
+
+    booked = book_at(sam, france, "bo", "03-02T10:00", [japan, acme])
+    id = booked.text_at("id")
+    for shown in [booked, reschedule_to(sam, id, "bo", "03-03T10:00"), sam.get("/meetings/{id}")] {
+      expect shown.json_at("unrelated_to") == json.encode([japan, acme])
+    }
+  })
+}
+
+test "only an otherwise valid booking of a new customer is refused for a rival" with scenarios {
+  with_server(() => {
+    (boss, sam) = open_larger_office()
+    (_, brio) = (add_company(boss, "Acme", "DE"), add_company(boss, "Brio", "FR"))
+    france = prospect("Acme France", "FR")
+    expect book_at(sam, france, "ann", "03-02T10:00").text_at("error") == "wrong_host"
+    expect book_at(sam, france, "bo", "03-02T20:00").text_at("error") == "not_free"
+    expect book_at(sam, france, "bo", "03-01T08:00").status() == 400
+
+    // First it's a new branch of a third company, and then it's on record.
+    expect book_at(sam, prospect("Acme France", "FR", brio), "bo", "03-02T10:00").status() == 201
+    expect book_at(sam, prospect("Acme", "DE"), "ann", "03-02T10:00").status() == 201
+  })
+}
+
+test "an answer is up to ten companies' ids, and nothing else" with scenarios {
+  with_server(() => {
+    (boss, sam) = open_larger_office()
+    acme = add_company(boss, "Acme", "DE")
+    meeting =
+      json.object().put("prospect", prospect("Acme", "DE")).put("contact", "Kim").put("host", "ann")
+    body = meeting.put("start", "2027-03-02T10:00:00Z").put("unrelated_to", "IDS").finish()
+    eleven = json.encode(List.filled(11, acme))
+    for ids in [
+      eleven[..],
+      `["ACME","nobody"]`,
+      `["Acme"]`,
+      `[""]`,
+      `[1]`,
+      `[null]`,
+      `"ACME"`,
+      "null",
+    ] {
+      expect sam.post("/meetings", body.replace(`"IDS"`, ids.replace("ACME", acme))).status() == 400
+    }
+
+    expect sam.post("/meetings", body.replace(`"IDS"`, json.encode(List.filled(10, acme)))).status()
+      == 201
+  })
+}
+
+test "of two lookalikes that are booked at once with two owners, one is refused" with scenarios {
+  with_server(() => {
+    (_, sam) = open_larger_office()
+    replies = simulate(only: [], () => tasks.map_index(2, i => {
+      if i == 0 {
+        book_at(sam, prospect("Acme", "DE"), "ann", "03-02T10:00")
+      } else {
+        book_at(sam, prospect("Acme France", "FR"), "bo", "03-02T10:00")
+      }
+    }))
+
+    expect replies.map(it => it.status()).sorted() == [201, 409]
+    expect replies.any(it => it.contains("possible_relative"))
+    expect sam.get("/companies").int_at("items.size") == 1
+  })
+}
+
+test "a covered account is still its owner's, so a deputy's own lookalike is a rival"
+    with scenarios {
+  with_server(() => {
+    (boss, sam) = open_larger_office()
+    _ = scenes.add_absence(sam, "ann", "03-01T00:00", "03-22T00:00")
+    expect book_at(sam, prospect("Acme", "DE"), "cy", "03-02T10:00").status() == 201
+    japan = add_company(boss, "Acme Japan", "JP")
+    expect scenes.open_deal(boss, japan, "cy").status() == 201
+
+    offered = ask(sam, prospect("Acme Bayern", "DE"))
+    expect offered.text_at("offer.host") == "cy" and offered.text_at("rivals.0.owner") == "cy"
+    expect ids_at(offered, "rivals") == [japan]
   })
 }

@@ -86,6 +86,14 @@ pub fn open_office() -> (TestClient, TestClient) {
   (boss, log_in("sam"))
 }
 
+// The same, but Cy is Ann's deputy, and Di has the rest.
+pub fn open_larger_office() -> (TestClient, TestClient) {
+  (boss, sam) = open_office()
+  expect put_rep(boss, "di").status() == 200 and put_rep(boss, "ann", deputy: "cy").status() == 200
+  expect boss.put("/territories", plan_json("ann", "bo").replace(`"cy"`, `"di"`)).status() == 200
+  (boss, sam)
+}
+
 pub fn open_deal(
   manager: TestClient,
   company: Str,
@@ -123,8 +131,15 @@ pub fn ids_at(reply: Reply, path: Str) -> List<Text> {
   List.filled_by(reply.int_at("{path}.size"), index => reply.text_at("{path}.{index}.id"))
 }
 
-pub fn book_at(user: TestClient, about: Prospect, host: Str, start: Str) -> Reply {
-  meeting = json.object().put("prospect", about).put("contact", "Kim").put("host", host)
+pub fn book_at(
+  user: TestClient,
+  about: Prospect,
+  host: Str,
+  start: Str,
+  unrelated_to: [Text] = [],
+) -> Reply {
+  var meeting = json.object().put("prospect", about).put("contact", "Kim").put("host", host)
+  if not unrelated_to.is_empty() { meeting = meeting.put("unrelated_to", copy unrelated_to) }
   user.post("/meetings", meeting.put("start", at(start)).finish())
 }
 

@@ -8,6 +8,7 @@ import ./deputies
 import ./meetings { Meeting, Meetings, Rescheduling }
 import ./ownership
 import ./reps { Rep }
+import ./rivals
 import ./roles { Role }
 import ./territories { Plan }
 
@@ -121,6 +122,17 @@ pub State is saved_state.Stored {
 
     is_history_kept = after.meetings.all_old_rows(before.meetings, it => it.is_upcoming(tx.now))
     tx.guard_rule("a past or canceled meeting never changes", is_history_kept)
+
+    are_rivals_answered = after.meetings.all_changes(before.meetings, (_, was, now) => {
+      meeting = now else return false
+      earlier = was else return rivals.first_unanswered(before, after, meeting) is none
+      meeting.unrelated_to == earlier.unrelated_to
+    })
+
+    tx.guard_rule(
+      "a new customer's meeting answers for each listed rival, and keeps that answer",
+      are_rivals_answered,
+    )
 
     affected = families_at_stake(before, after)
     tx.guard_rule(

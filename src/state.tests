@@ -245,6 +245,38 @@ test "no company is given another's name" {
   }) == ""
 }
 
+test "a new customer's meeting answers for each listed rival, and keeps that answer" {
+  rule = "a new customer's meeting answers for each listed rival, and keeps that answer"
+  bookings: List<(Text?, List<Text>, Text)> = [
+    (none, [], rule),
+    (none, ["acme"], rule),
+    (none, ["acme", "zeta"], ""),
+    ("acme", [], ""),
+  ]
+  for (parent, unrelated_to, expected) in bookings {
+    broken = broken_rule(:assistant, state => {
+      state.companies.put("new", Company {
+        name: "Zeta Lyon",
+        location: "FR",
+        employees: 9,
+        parent,
+      })
+
+      first = state.meetings.get("m") else panic("the office has a meeting")
+      state.meetings.put("n", Meeting {
+        ..first,
+        company: "new",
+        slot: slot_at("03-03T10:00"),
+        unrelated_to,
+      })
+    })
+
+    expect broken == expected
+  }
+
+  expect broken_rule(state => edit_meeting(edit state, it => it.unrelated_to.push("zeta"))) == rule
+}
+
 test "the store refuses a meeting that overlaps another of its host's" {
   state = office()
   meeting = state.meetings.get("m") else panic("the office has a meeting")

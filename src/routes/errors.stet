@@ -3,10 +3,13 @@ import error
 import json
 import server/http { Request, Response }
 
-// An error's own message is logged, so a deputy's refusal quotes people's text in a sentence with
+// An error's own message is logged, so these refusals quote people's text in a sentence with
 // values, which `coded_errors` would leave out.
 pub fn respond(request: Request, failure: error.Error) -> Response {
-  if failure.client_code() != "deputy_cannot_own" { return http.coded_errors(request, failure) }
+  if failure.client_code() is not "deputy_cannot_own" | "possible_relative" {
+    return http.coded_errors(request, failure)
+  }
+
   (sentence, values) = failure.sentence() else panic("that refusal has a sentence")
   body = json.object().put("error", failure.client_code()).put("message", filled(sentence, values))
   http.json(failure.status, body.finish())

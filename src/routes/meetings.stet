@@ -5,20 +5,22 @@ import json { Json }
 import server/http { Created, Reply, Request, Response, SignedIn }
 import server/verbs { Verbs }
 import ../booking { Choice }
-import ../meetings { Meeting, Status }
+import ../meetings { Answer, Meeting, Status }
 import ../names { Name }
 import ../offers { Offer, Wish }
 import ../ownership
 import ../prospects { Prospect }
+import ../rivals
 import ../slots { Minutes, Start }
 import ../state { State, database }
+import ./limits
 import ./paging { Listing, PageSize, listing }
 
 pub fn add_routes(edit router: http.Router<Text>) {
   router.read("GET /meetings", list)
   router.read("GET /meetings/:id", show)
   router.read("GET /meetings/:id/offer", offer_new_time)
-  router.write("POST /meetings", book)
+  router.with(limits.for_rivals, group => group.write("POST /meetings", book))
   router.write("POST /meetings/:id/reschedule", reschedule)
   router.write("POST /meetings/:id/cancel", cancel)
 }
@@ -64,10 +66,20 @@ data NewMeeting is Json {
   start: Start,
   minutes: Minutes = slots.usual_minutes,
   from: Moment?,
+  unrelated_to: Answer = [],
 }
 
 fn book(caller: SignedIn<Text>, request: Request, sent: NewMeeting) -> Response {
   database.write(request, caller, (state, tx) => {
+    for index, other in sent.unrelated_to {
+      _ = error.check_field(
+        "unrelated_to[{index}]",
+        state.companies.get(other),
+        "must be a company's id",
+      )
+    }
+
+    before = copy state
     company = prospects.find_or_add(edit state, sent.prospect, tx.new_id())
     choice = Choice {
       wish: Wish(sent.from, sent.minutes, tx.now),
@@ -75,9 +87,12 @@ fn book(caller: SignedIn<Text>, request: Request, sent: NewMeeting) -> Response 
       start: sent.start,
     }
 
-    meeting = booking.new_meeting(state, company, sent.contact, choice, tx.user_id, tx.now)
+    meeting = booking.new_meeting(
+      state, company, sent.contact, sent.unrelated_to, choice, tx.user_id, tx.now,
+    )
     id = tx.new_id()
     state.meetings.insert(id, meeting)
+    rivals.refuse_unanswered(before, state, meeting)
     Created(view(state, id, meeting, tx.now)).respond()
   })
 }

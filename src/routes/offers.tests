@@ -122,7 +122,8 @@ test "a name with other accents is another company, but is suggested" with scena
       expect reply.int_at("lookalikes.size") == 1 and reply.text_at("lookalikes.0.id") == known
     }
 
-    expect scenes.book_at(sam, prospect("Nestle", "FR"), "bo", "03-02T10:00").text_at("company")
+    expect scenes.book_at(sam, prospect("Nestle", "FR"), "bo", "03-02T10:00", [nestle])
+        .text_at("company")
       != nestle
   })
 }
