@@ -74,6 +74,7 @@ with the same `Idempotency-Key` header is done only once, and gets its first rep
 | `GET /reps/:rep/absences`, `DELETE /reps/:rep/absences/:id` | |
 | `GET /companies` | `like?`, which keeps those with a name or an alias that has the same first word, or that an offer would take for it, accents aside |
 | `GET /companies/:id` | nothing. It also shows the family and the owner |
+| `GET /clashes` | nothing but a list's `limit` and `cursor` |
 | `GET /reps`, `GET /territories`, `GET /deals`, `POST /logout` | |
 | `POST /password` | `old_password`, `new_password` |
 
@@ -100,6 +101,10 @@ A booking may give up to ten companies' ids as `unrelated_to`, which the meeting
 otherwise valid booking of a new company without a parent gets 409 `possible_relative`, unless that has
 every id that `rivals` would list at that moment. The message gives the first missing one's name, id and
 owner. Other bookings, and reschedulings, are never refused for this.
+
+A **clash** is a company that has an upcoming meeting and a rival. `GET /clashes` lists them as they are
+now, oldest company first, each with `id`, `name`, `owner` and `rivals`. A booking's `unrelated_to` doesn't
+clear one.
 
 A company has up to 50 **domains**, and companies may share one. A prospect's `domain` counts, and is
 saved, only if its company is new. A domain is lowercased and loses any leading `www.`. It must then be

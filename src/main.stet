@@ -17,6 +17,7 @@ import ./routes/errors
 import ./routes/meetings
 import ./routes/offers
 import ./routes/reps
+import ./routes/rivals
 import ./routes/territories
 import ./routes/users
 import ./state { database }
@@ -30,6 +31,7 @@ fn add_routes(edit router: http.Router<Text>) {
   deals.add_routes(edit router)
   offers.add_routes(edit router)
   meetings.add_routes(edit router)
+  rivals.add_routes(edit router)
   router.health("/healthz", () => true)
 }
 

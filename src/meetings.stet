@@ -111,6 +111,11 @@ pub fn upcoming(meetings: Meetings, now: Moment) -> List<Text> {
   meetings.all_by(it => it.uncanceled_start).after(now).keys()
 }
 
+// Returns the ids of the companies that have an upcoming meeting.
+pub fn companies_to_meet(meetings: Meetings, now: Moment) -> Set<Text> {
+  Set.of(meetings.all_by(it => it.uncanceled_start).after(now).map(row => row.value().company))
+}
+
 pub fn upcoming_with(meetings: Meetings, company: Str, now: Moment) -> List<Text> {
   meetings.all_by(it => it.company_and_start).under(company).after((company, now)).keys()
 }

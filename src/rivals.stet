@@ -93,6 +93,10 @@ pub type Finder {
 
 pub fn Finder.new(state: State) -> Finder { Finder { directory: Directory { plan: state.plan() } } }
 
+pub fn Finder.owner_of(edit self, state: State, id: Str) -> Text {
+  @directory.member(state, id).owner
+}
+
 pub fn Finder.rivals_of(edit self, state: State, id: Str) -> List<Rival> {
   own = @directory.member(state, id)
   company = companies.stored(state.companies, id)

@@ -155,3 +155,20 @@ pub fn summary(user: TestClient, id: Str) -> Text {
   meeting = user.get("/meetings/{id}")
   ["ownership.owner", "host", "host_role", "status"].map(path => meeting.text_at(path)).join(" ")
 }
+
+// Returns a line for each clash, such as "Acme (ann): Acme Lyon (bo), Acme Tokyo (cy)".
+pub fn clashes(user: TestClient) -> List<Text> {
+  reply = user.get("/clashes")
+  List.filled_by(reply.int_at("items.size"), index => {
+    item = "items.{index}"
+    rivals = List.filled_by(
+      reply.int_at("{item}.rivals.size"),
+      it => with_owner(reply, "{item}.rivals.{it}"),
+    )
+    "{with_owner(reply, item)}: {rivals.join(", ")}"
+  })
+}
+
+fn with_owner(reply: Reply, path: Str) -> Text {
+  "{reply.text_at("{path}.name")} ({reply.text_at("{path}.owner")})"
+}

@@ -1,0 +1,78 @@
+import server/scenarios
+import ../scenes {
+  add_company, book_at, clashes, ids_at, open_larger_office, prospect, with_server,
+}
+
+test "a change of territory shows a clash, for as long as a company has an upcoming meeting"
+    with scenarios {
+  with_server(() => {
+    (boss, sam) = open_larger_office()
+    first = book_at(sam, prospect("Acme", "DE"), "ann", "03-02T10:00").text_at("id")
+    for (about, host) in [
+      (prospect("Acme Bayern", "DE-BY"), "ann"),
+      (prospect("Brio", "FR", domain: "gmail.com"), "bo"),
+      (prospect("Kaito", "JP", domain: "gmail.com"), "di"),
+    ] {
+      expect book_at(sam, about, host, "03-02T11:00").status() == 201
+    }
+
+    expect clashes(sam).is_empty()
+    bavaria = `[{"name":"Bavaria","rep":"cy","locations":["DE-BY"]},{`
+    expect boss.put("/territories", sam.get("/territories").body.replace(`[{`, bavaria)).status()
+      == 200
+    expect clashes(sam) == ["Acme (ann): Acme Bayern (cy)", "Acme Bayern (cy): Acme (ann)"]
+    _ = sam.post("/meetings/{first}/cancel", "")
+    expect clashes(sam) == ["Acme Bayern (cy): Acme (ann)"]
+    scenarios.wait(26h)
+    expect clashes(sam).is_empty()
+  })
+}
+
+test "a booking's answer doesn't clear a clash, but a deal or a link can" with scenarios {
+  with_server(() => {
+    (boss, sam) = open_larger_office()
+    var ids = List<Text>()
+    for (name, location, host) in [
+      ("Acme", "DE", "ann"),
+      ("Acme Japan", "JP", "di"),
+      ("Acme France", "FR", "bo"),
+    ] {
+      ids.push(book_at(sam, prospect(name, location), host, "03-02T10:00", ids).text_at("company"))
+    }
+
+    expect clashes(sam) == [
+      "Acme (ann): Acme Japan (di), Acme France (bo)",
+      "Acme Japan (di): Acme (ann), Acme France (bo)",
+      "Acme France (bo): Acme (ann), Acme Japan (di)",
+    ]
+
+    _ = scenes.set_parent(boss, ids[1], ids[0])
+    expect clashes(sam) == [
+      "Acme (ann): Acme France (bo)",
+      "Acme Japan (ann): Acme France (bo)",
+      "Acme France (bo): Acme (ann)",
+    ]
+
+    _ = scenes.open_deal(boss, ids[2], "ann")
+    expect clashes(sam).is_empty()
+  })
+}
+
+test "clashes are paged, oldest company first, whenever their meetings are" with scenarios {
+  with_server(() => {
+    expect clashes(scenes.log_in("boss")).is_empty()  // There's no plan yet.
+    (boss, sam) = open_larger_office()
+    ids = ["Nova 1", "Nova 2", "Nova 3", "Nova 4", "Zeta"].map(
+      name => add_company(boss, name, "DE")
+    )
+    _ = add_company(boss, "Nova Paris", "FR")
+    for hour, name in ["Zeta", "Nova 4", "Nova 3", "Nova 1", "Nova 1"] {
+      expect book_at(sam, prospect(name, "DE"), "ann", "03-02T1{hour}:00").status() == 201
+    }
+
+    first = sam.get("/clashes?limit=2")
+    second = sam.get("/clashes?limit=1&cursor={first.text_at("next")}")
+    expect ids_at(first, "items") == [ids[0], ids[2]] and ids_at(second, "items") == [ids[3]]
+    expect not second.contains(`"next"`)
+  })
+}
