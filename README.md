@@ -73,7 +73,7 @@ with the same `Idempotency-Key` header is done only once, and gets its first rep
 | `POST /reps/:rep/absences` | `start`, `end` |
 | `GET /reps/:rep/absences`, `DELETE /reps/:rep/absences/:id` | |
 | `GET /companies` | `like?`, which keeps those with a name or an alias that has the same first word, or that an offer would take for it, accents aside |
-| `GET /companies/:id` | nothing. It also shows the family and the owner |
+| `GET /companies/:id` | nothing. It also shows the family, the owner, and as `unrelated` the other companies in its own rulings, oldest first |
 | `GET /clashes` | nothing but a list's `limit` and `cursor` |
 | `GET /reps`, `GET /territories`, `GET /deals`, `POST /logout` | |
 | `POST /password` | `old_password`, `new_password` |
@@ -82,6 +82,7 @@ with the same `Idempotency-Key` header is done only once, and gets its first rep
 |-|-|
 | `PUT /reps/:id` | `name`, `time_zone`, `hours`, `deputy?`, `max_wait_days?` (7) |
 | `POST /companies`, `PATCH /companies/:id` | `name`, `location`, `employees`, `parent?`, `aliases?`, `domains?` |
+| `PUT /companies/:id/unrelated/:other` | nothing. It rules the two unrelated, and `DELETE` withdraws that |
 | `POST /deals` | `company`, `title`, `rep?` (the account's owner) |
 | `POST /territories/preview` | `fallback`, and `territories` in order of priority. Each has `name`, `rep`, `locations?` (everywhere), `min_employees?` and `max_employees?` |
 | `PUT /territories` | the same. With a preview's `?fingerprint=`, it's refused if the effects have changed since. Any other query parameter gets 400 `unknown_name` |
@@ -93,9 +94,9 @@ new company is saved with its first booking. An offer lists up to ten `lookalike
 in other families. Those with an identical domain come first, oldest first, and then those whose names
 begin most like the prospect's. If one is its parent, ask again with that id.
 
-A **rival** is any lookalike, even beyond the ten shown, that has a different owner. An offer's `rivals`
-are the first ten in the order of lookalikes, counting only the first from each family. Each has `id`,
-`name` and `owner`.
+A **rival** is any lookalike, even beyond the ten shown, that has a different owner, unless their families
+are ruled unrelated. An offer's `rivals` are the first ten in the order of lookalikes, counting only the
+first from each family. Each has `id`, `name` and `owner`.
 
 A booking may give up to ten companies' ids as `unrelated_to`, which the meeting keeps and shows. An
 otherwise valid booking of a new company without a parent gets 409 `possible_relative`, unless that has
@@ -104,7 +105,12 @@ owner. Other bookings, and reschedulings, are never refused for this.
 
 A **clash** is a company that has an upcoming meeting and a rival. `GET /clashes` lists them as they are
 now, oldest company first, each with `id`, `name`, `owner` and `rivals`. A booking's `unrelated_to` doesn't
-clear one.
+clear one. A manager does that, by a ruling or a link.
+
+Two families are ruled unrelated for as long as a **ruling** names a member of each. The order of its two
+ids doesn't matter, and making or withdrawing it returns 204, even if there's nothing to change. An unknown
+id gets 404, and ruling on two of one family gets 409 `same_family`. A ruling hides no lookalike, and never
+prevents a link.
 
 A company has up to 50 **domains**, and companies may share one. A prospect's `domain` counts, and is
 saved, only if its company is new. A domain is lowercased and loses any leading `www.`. It must then be

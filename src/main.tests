@@ -38,7 +38,12 @@ fn set_up_users(name: Str) -> Customer {
   dropped = book_at(assistant, lyon, name, "03-02T{hours[1]}:00", [head, branch]).text_at("id")
   _ = assistant.post("/meetings/{dropped}/cancel", "")
   _ = reschedule_to(assistant, kept, name, "03-02T{hours[2]}:00")
-  _ = add_company(manager, "{name} Plumbing", "US")
+  for trade in ["Plumbing", "Roofing"] {
+    other = add_company(manager, "{name} {trade}", "US")
+    _ = manager.put("/companies/{head}/unrelated/{other}", "")
+    if trade == "Roofing" { _ = manager.delete("/companies/{head}/unrelated/{other}") }
+  }
+
   _ = manager.post("/territories/preview", plan_json("cy", name))
 
   for_managers = "POST PUT PATCH DELETE /* except /login /logout /password /offers /meetings/* /reps/:rep/absences/*"

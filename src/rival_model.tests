@@ -12,7 +12,11 @@ pub data Firm {
 }
 
 // `deals` has the firm and the representative of each open deal, and the oldest is first.
-pub data Market { firms: List<Firm> = [], deals: List<(Int, Text)> = [] }
+pub data Market {
+  firms: List<Firm> = [],
+  deals: List<(Int, Text)> = [],
+  rulings: List<(Int, Int)> = [],
+}
 
 fn draw_name(edit rng: random.Rng) -> List<Text> {
   List.filled_by(1 + rng.below(3), _ => Text(["red", "oak", "bank"][rng.below(3)]))
@@ -37,6 +41,12 @@ pub fn draw_market(edit rng: random.Rng, size: Int) -> Market {
 
   for _ in 0..rng.below(4) {
     market.deals.push((rng.below(size), ["ann", "bo"][rng.below(2)]))
+  }
+
+  // The first firm gets many rulings, so that its rivals can lie beyond the first ten families.
+  for _ in 0..rng.below(size) {
+    (one, other) = (if rng.below(2) == 0 { 0 } else { rng.below(size) }, rng.below(size))
+    if one != other { market.rulings.push((one, other)) }
   }
 
   market
@@ -82,7 +92,10 @@ pub fn Market.rivals(self, firm: Int) -> List<Int> {
   var found = List<Int>()
   for other in @lookalikes(firm) {
     is_repeat = found.any(it => @head(it) == @head(other))
-    if @owner(other) != @owner(firm) and not is_repeat { found.push(other) }
+    heads = [@head(firm), @head(other)]
+    is_ruled =
+      @rulings.any(((a, b)) => heads == [@head(a), @head(b)] or heads == [@head(b), @head(a)])
+    if @owner(other) != @owner(firm) and not is_repeat and not is_ruled { found.push(other) }
   }
 
   found.first_items(10)

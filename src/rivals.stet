@@ -1,5 +1,5 @@
-// A rival is a lookalike with another owner, so it may be one customer that two people are selling
-// to. Rivals aren't stored, so that they follow every change to companies, territories and deals.
+// A rival is a lookalike that has another owner and isn't ruled unrelated, so the two may be one
+// customer. Rivals aren't stored, so that they follow every change to companies and their owners.
 import error
 import json { Json }
 import ./companies
@@ -7,6 +7,7 @@ import ./meetings { Meeting }
 import ./names { Name }
 import ./ownership
 import ./prospects { Likeness }
+import ./rulings
 import ./state { State }
 import ./territories { Plan }
 
@@ -42,7 +43,11 @@ pub fn refuse_unanswered(before: State, after: State, meeting: Meeting) {
 data Member { id: Text, family: Int, owner: Text }
 
 // The companies of the families that have been read so far.
-type Directory { plan: Plan?, known: Map<Text, Frozen<Member>> = Map() }
+type Directory {
+  plan: Plan?,
+  known: Map<Text, Frozen<Member>> = Map(),
+  unrelated: Map<Int, Frozen<Set<Int>>> = Map(),
+}
 
 fn Directory.member(edit self, state: State, id: Str) -> Frozen<Member> {
   if @known.get(id) is some(member) { return member }
@@ -55,6 +60,16 @@ fn Directory.member(edit self, state: State, id: Str) -> Frozen<Member> {
   }
 
   @known.get(id) else panic("a company is in its own family")
+}
+
+// Returns the families that are ruled unrelated to this one, by a ruling on any member of each.
+fn Directory.unrelated_to(edit self, state: State, own: Member) -> Frozen<Set<Int>> {
+  if @unrelated.get(own.family) is some(families) { return families }
+  relatives = companies.family_of(state.companies, own.id).members
+  others = relatives.flat_map(id => rulings.unrelated_to(state.rulings, id))
+  families = Frozen.of(Set.of(others.map(id => @member(state, id).family)))
+  @unrelated[own.family] = families
+  families
 }
 
 // The first company of each family that has one likeness, as far as they've been read. They're kept
@@ -71,11 +86,12 @@ fn Group.add(edit self, take member: Frozen<Member>) {
   @runs[@runs.size - 1].push(member)
 }
 
-fn Group.first_rivals(self, own: Member) -> List<Text> {
+fn Group.first_rivals(self, own: Member, unrelated: Set<Int>) -> List<Text> {
   var found = List<Text>()
   for run in @runs {
     if run[0].owner == own.owner { continue }
     for other in run {
+      if unrelated.has(other.family) { continue }
       found.push(other.id)
       if found.size == max_rivals { return found }
     }
@@ -116,9 +132,10 @@ pub fn Finder.rivals_of(edit self, state: State, id: Str) -> List<Rival> {
 // Returns the first rivals that have this likeness. Those of all likenesses together are among
 // them.
 fn Finder.first_with(edit self, state: State, likeness: Likeness, own: Member) -> List<Text> {
+  unrelated = @directory.unrelated_to(state, own)
   edit group = @groups.get_or_insert(likeness, Group {})
   loop {
-    found = group.first_rivals(own)
+    found = group.first_rivals(own, unrelated)
     if found.size == max_rivals { return found }
     cursor = group.cursor else return found
     page = likeness.page(state.companies, cursor, @batch_size, _ => true)

@@ -34,6 +34,10 @@ fn stored(market: Market) -> State {
     state.deals.put(id_of(index), Deal { company, title: "Pilot", rep, opened_at: Moment.epoch() })
   }
 
+  for (one, other) in market.rulings {
+    state.rulings.put(rulings.key(id_of(one), id_of(other)), rulings.Ruling {})
+  }
+
   state
 }
 
@@ -44,8 +48,8 @@ test "lookalikes and rivals are a plain search's, whatever a finder has read bef
   market = rival_model.draw_market(edit rng, size)
   state = stored(market)
   var finder = Finder { ..Finder(state), batch_size: 1 + rng.below(15) }
-  for _ in 0..12 {
-    firm = rng.below(size)
+  for turn in 0..12 {
+    firm = if turn == 5 { 0 } else { rng.below(size) }
     expect prospects.lookalikes(state.companies, id_of(firm))
       == market.lookalikes(firm).first_items(10).map(it => id_of(it))
     expected = market.rivals(firm).map(it => {

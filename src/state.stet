@@ -10,6 +10,7 @@ import ./ownership
 import ./reps { Rep }
 import ./rivals
 import ./roles { Role }
+import ./rulings { Rulings }
 import ./territories { Plan }
 
 pub type State {
@@ -19,6 +20,7 @@ pub type State {
   pub plans: store.Table<Int, Plan> = store.Table(),  // by version, from 1
   pub deals: Deals = store.Table(),
   pub meetings: Meetings = store.Table(),
+  pub rulings: Rulings = store.Table(),
 }
 
 pub State is store.Tables
@@ -34,7 +36,8 @@ pub State is saved_state.Stored {
   // This runs after every change, whichever route made it. If a rule is broken, nothing is saved.
   fn rules(before: State, after: State, edit tx: Tx) {
     // A new table won't compile until it's listed here.
-    State { reps: _, absences: _, companies: _, plans: _, deals: _, meetings: _ } = after
+    State { reps: _, absences: _, companies: _, plans: _, deals: _, meetings: _, rulings: _ } =
+      after
 
     are_owners_unchanged = after.plans.all_changes(before.plans, (_, _, _) => false)
       and after.deals.all_changes(before.deals, (_, _, _) => false)
@@ -43,12 +46,24 @@ pub State is saved_state.Stored {
     is_allowed = tx.role >= Role.manager.rank or (are_owners_unchanged and are_reps_unchanged)
     tx.guard_rule("only managers change what decides ownership", is_allowed)
 
+    are_rulings_unchanged = after.rulings.all_changes(before.rulings, (_, _, _) => false)
+    tx.guard_rule(
+      "only managers change rulings",
+      tx.role >= Role.manager.rank or are_rulings_unchanged,
+    )
+
     are_meetings_unchanged = after.meetings.all_changes(before.meetings, (_, _, _) => false)
     kept_reps_apart = tx.keeps_rule(
       "a change to a representative changes no meeting, and no account's owner",
       are_reps_unchanged or (are_meetings_unchanged and are_owners_unchanged),
     )
     proved require kept_reps_apart
+
+    kept_rulings_apart = tx.keeps_rule(
+      "a ruling changes no meeting, and no account's owner",
+      are_rulings_unchanged or (are_meetings_unchanged and are_owners_unchanged),
+    )
+    proved require kept_rulings_apart
 
     are_companies_unchanged = after.companies.all_changes(before.companies, (_, _, _) => false)
     are_only_domains_edited = after.companies.all_changes(before.companies, (_, was, now) => {

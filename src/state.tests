@@ -84,13 +84,33 @@ test "only managers change what decides ownership" {
   }) == rule
 }
 
-test "a change to a representative changes no meeting, and no account's owner" {
-  rule = "a change to a representative changes no meeting, and no account's owner"
+fn rule_unrelated(edit state: State) { state.rulings.put(("acme", "zeta"), rulings.Ruling {}) }
+
+test "only managers change rulings" {
+  expect broken_rule(:manager, state => rule_unrelated(edit state)) == ""
+  expect broken_rule(:assistant, state => rule_unrelated(edit state))
+    == "only managers change rulings"
+
+  var ruled = office()
+  rule_unrelated(edit ruled)
+  expect broken_rule_from(ruled, :assistant, state => state.rulings.remove(("acme", "zeta")))
+    == "only managers change rulings"
+}
+
+test "a change to a representative, or a ruling, changes no meeting and no account's owner" {
+  is_ruling = each(false, true)
+  change = if is_ruling { "a ruling" } else { "a change to a representative" }
+  rule = "{change} changes no meeting, and no account's owner"
   var before = office()
   before.reps.put("di", some_rep)
   for other_edit in ["none", "meeting", "plan", "deal", "company"] {
     broken = broken_rule_from(before, state => {
-      state.reps.put("di", Rep { ..some_rep, time_zone: "Asia/Tokyo" })
+      if is_ruling {
+        rule_unrelated(edit state)
+      } else {
+        state.reps.put("di", Rep { ..some_rep, time_zone: "Asia/Tokyo" })
+      }
+
       match other_edit {
         "meeting" => postpone(edit state, is_recorded: true)
         "plan" => state.plans.put(2, plan_for("ann"))

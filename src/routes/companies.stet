@@ -9,6 +9,7 @@ import ../deputies
 import ../handover
 import ../names
 import ../ownership { Ownership }
+import ../rulings
 import ../state { State, database }
 import ./limits
 import ./paging { Listing, PageSize, listing }
@@ -51,6 +52,7 @@ data CompanyDetail is Json {
   company: Flat<CompanyView>,
   family: companies.Family,
   ownership: Ownership?,
+  unrelated: List<Text>,
 }
 
 fn show(_: SignedIn<Text>, request: Request, id: Str) -> CompanyDetail {
@@ -61,6 +63,7 @@ fn show(_: SignedIn<Text>, request: Request, id: Str) -> CompanyDetail {
       company: Flat(view(id, company)),
       family,
       ownership: ownership.of_company(state, id),
+      unrelated: rulings.unrelated_to(state.rulings, id),
     }
   })
 }

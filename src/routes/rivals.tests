@@ -76,3 +76,60 @@ test "clashes are paged, oldest company first, whenever their meetings are" with
     expect not second.contains(`"next"`)
   })
 }
+
+fn ruling(one: Str, other: Str) -> Text { "/companies/{one}/unrelated/{other}" }
+
+test "a ruling clears a clash for as long as it names a member of each family" with scenarios {
+  with_server(() => {
+    (boss, sam) = open_larger_office()
+    acme = add_company(boss, "Acme", "DE")
+    (lyon, tokyo) =
+      (add_company(boss, "Acme Lyon", "FR", acme), add_company(boss, "Acme Tokyo", "JP", acme))
+    plumbing = add_company(boss, "Acme Plumbing", "US")
+    expect book_at(sam, prospect("Acme Plumbing", "US"), "di", "03-02T10:00").status() == 201
+    expect clashes(sam) == ["Acme Plumbing (di): Acme (ann)"]
+
+    expect sam.put(ruling(plumbing, lyon), "").status() == 403
+    refused = boss.put(ruling(acme, tokyo), "")
+    expect refused.status() == 409 and refused.text_at("error") == "same_family"
+    meetings = sam.get("/meetings").body
+    expect boss.put(ruling(plumbing, lyon), "").status() == 204 and clashes(sam).is_empty()
+    expect sam.get("/meetings").body == meetings
+    scenarios.kill()
+    scenarios.start([])
+    expect clashes(sam).is_empty()
+    expect ids_at(scenes.ask(sam, prospect("Acme Plumbing", "US")), "lookalikes")
+      == [acme, lyon, tokyo]
+
+    expect boss.patch("/companies/{lyon}", `{"parent":null}`).status() == 200
+    expect clashes(sam) == ["Acme Plumbing (di): Acme (ann)"]
+    expect sam.delete(ruling(lyon, plumbing)).status() == 403
+    expect boss.delete(ruling(lyon, plumbing)).status() == 204
+    expect clashes(sam) == ["Acme Plumbing (di): Acme (ann), Acme Lyon (bo)"]
+  })
+}
+
+test "a company lists its own rulings, which can be repeated and never prevent a link"
+    with scenarios {
+  with_server(() => {
+    (boss, sam) = open_larger_office()
+    ids = List.filled_by(5, index => add_company(boss, "Nova {index}", "DE"))
+    for (one, other) in [(2, 4), (1, 2), (3, 2), (2, 0), (2, 3)] {
+      expect boss.put(ruling(ids[one], ids[other]), "").status() == 204
+    }
+
+    expect sam.get("/companies/{ids[2]}").json_at("unrelated") == json.encode(ids[..2] + ids[3..])
+    for path in [ruling(ids[0], "nobody"), ruling("nobody", ids[0])] {
+      expect boss.put(path, "").status() == 404 and boss.delete(path).status() == 404
+    }
+
+    expect scenes.set_parent(boss, ids[3], ids[2]).status() == 200
+    expect sam.get("/companies/{ids[3]}").json_at("unrelated") == json.encode([ids[2]])
+    for other in [ids[2], ids[3]] {
+      expect boss.put(ruling(ids[2], other), "").text_at("error") == "same_family"
+      for _ in 0..2 { expect boss.delete(ruling(ids[2], other)).status() == 204 }
+    }
+
+    expect sam.get("/companies/{ids[3]}").json_at("unrelated") == "[]"
+  })
+}
