@@ -81,7 +81,9 @@ with the same `Idempotency-Key` header is done only once, and gets its first rep
 | For managers | Takes |
 |-|-|
 | `PUT /reps/:id` | `name`, `time_zone`, `hours`, `deputy?`, `max_wait_days?` (7) |
-| `POST /companies`, `PATCH /companies/:id` | `name`, `location`, `employees`, `parent?`, `aliases?`, `domains?` |
+| `POST /companies` | `name`, `location`, `employees`, `parent?`, `aliases?`, `domains?` |
+| `POST /companies/:id/preview` | what the `PATCH` takes. It gives the same refusal, or a report like a territory preview's, on the upcoming meetings of the company's family as it is and as it would be |
+| `PATCH /companies/:id` | any of a company's fields. It checks that report's `?fingerprint=`, and refuses other query parameters, as `PUT /territories` does |
 | `PUT /companies/:id/unrelated/:other` | nothing. It rules the two unrelated, and `DELETE` withdraws that |
 | `POST /deals` | `company`, `title`, `rep?` (the account's owner) |
 | `POST /territories/preview` | `fallback`, and `territories` in order of priority. Each has `name`, `rep`, `locations?` (everywhere), `min_employees?` and `max_employees?` |

@@ -173,12 +173,28 @@ fn apply(edit state: State, changes: [Effect]) {
   }
 }
 
-// Call this in any change that may give these companies another owner or rule.
-pub fn update_meetings(edit state: State, company_ids: [Text], now: Moment) {
-  ids = Set.of(company_ids)
-    .keys()
-    .flat_map(company => meetings.upcoming_with(state.meetings, company, now))
-  apply(edit state, effects(state, ids, now))
+fn upcoming_with(state: State, company_ids: [Text], now: Moment) -> List<Text> {
+  Set.of(company_ids).keys().flat_map(id => meetings.upcoming_with(state.meetings, id, now))
+}
+
+// Call this in any change that may give these companies another owner or rule. It returns the
+// effect on each of their upcoming meetings.
+pub fn update_meetings(edit state: State, company_ids: [Text], now: Moment) -> List<Effect> {
+  changes = effects(state, upcoming_with(state, company_ids, now), now)
+  apply(edit state, changes)
+  changes
+}
+
+// Returns the effects on these companies' upcoming meetings of a change that hands none over.
+pub fn leave_meetings(state: State, company_ids: [Text], now: Moment) -> List<Effect> {
+  in_booking_order(upcoming_with(state, company_ids, now)).map(id => {
+    meeting = state.meetings.get(id) else panic("meetings are never removed")
+    Meeting { company, slot, host, host_role, .. } = meeting
+    kept = Assignment { ownership: meeting.ownership, host, host_role }
+    is_marked = meeting.status(state, now) is :needs_rescheduling
+    outcome: Outcome = if is_marked { :needs_rescheduling } else { :stay }
+    Effect { meeting: id, company, slot, outcome, before: kept, after: kept }
+  })
 }
 
 // Puts a new territory plan in force, and returns its effect on each upcoming meeting.

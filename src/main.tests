@@ -1,4 +1,5 @@
 // Tests of the whole server: who may use each route, races, failures and generated requests.
+import json
 import tasks
 import server/access_test { Customer }
 import server/request_search
@@ -24,6 +25,7 @@ fn set_up_users(name: Str) -> Customer {
   _ = add_absence(assistant, name, "03-03T00:00", "03-20T00:00")
   head = add_company(manager, "{name} Holding", "DE")
   branch = add_company(manager, "{name} France", "FR")
+  _ = manager.post("/companies/{branch}/preview", json.object().put("parent", head).finish())
   _ = set_parent(manager, branch, head)
   _ = scenes.set_domains(manager, branch, ["{name}.com", "{name}.fr"])
   _ = manager.post("/deals/{open_deal(manager, head).text_at("id")}/close", "")

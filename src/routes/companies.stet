@@ -6,18 +6,22 @@ import server/http { Created, Reply, Request, Response, SignedIn, Staff }
 import server/verbs { Verbs }
 import ../companies { Companies, Company }
 import ../deputies
-import ../handover
+import ../handover { Effect }
 import ../names
 import ../ownership { Ownership }
 import ../rulings
 import ../state { State, database }
 import ./limits
 import ./paging { Listing, PageSize, listing }
+import ./previews { Confirmation, Report }
 
 pub fn add_routes(edit router: http.Router<Text>) {
   router.read("GET /companies", list)
   router.read("GET /companies/:id", show)
-  router.with(limits.for_handover, group => group.write("PATCH /companies/:id", change))
+  router.with(limits.for_handover, group => {
+    group.write("PATCH /companies/:id", apply)
+    group.read("POST /companies/:id/preview", preview)
+  })
 
   // allow(mass-assignment): a manager sets every field of a company.
   router.write("POST /companies", add)
@@ -76,33 +80,76 @@ fn add(caller: Staff<Text>, request: Request, company: Company) -> Response {
   })
 }
 
-fn change(
-  caller: Staff<Text>,
+fn preview(
+  _: Staff<Text>,
   request: Request,
   id: Str,
   body: http.Later<json.Doc>,
   patch: http.Patch<Company>,
-) -> Response {
-  database.write(request, caller, (state, tx) => {
-    was = error.found(state.companies.get(id))
+) -> Report {
+  now = Clock.now()
+  database.read(request, saved => {
+    var state = copy saved
 
-    // allow(mass-assignment): a manager may change every field of a company.
-    company = patch.applied_to(was)
-    before = copy state
-    save(edit state, id, company)
-
-    // A handover would try the waiting meetings again, and a domain alone mustn't change a meeting.
-    is_about_domains = company.domains != was.domains or body.read().at("domains").has_value()
-    if is_about_domains and company.is_same_but_for_domains(was) {
-      return http.json_of(200, view(id, company))
-    }
-
-    // A company that changes families takes its deals along, which may affect both.
-    families = companies.families_of(state.companies, [id, companies.head_of(before.companies, id)])
-    for family in families { deputies.refuse_takeover(before, state, family) }
-    handover.update_meetings(edit state, families.flat_map(it => it.members), tx.now)
-    http.json_of(200, view(id, company))
+    // allow(lost-edit): a preview is the real change, made to a copy.
+    change(edit state, id, body, patch, now)
   })
+}
+
+fn apply(
+  caller: Staff<Text>,
+  request: Request,
+  id: Str,
+  confirmed: Confirmation,
+  body: http.Later<json.Doc>,
+  patch: http.Patch<Company>,
+) -> Response {
+  previews.refuse_other_parameters(request)
+  database.write(request, caller, (state, tx) => {
+    confirmed.refuse_outdated(change(edit state, id, body, patch, tx.now))
+    http.json_of(200, view(id, companies.stored(state.companies, id)))
+  })
+}
+
+fn change(
+  edit state: State,
+  id: Str,
+  body: http.Later<json.Doc>,
+  patch: http.Patch<Company>,
+  now: Moment,
+) -> Report {
+  was = error.found(state.companies.get(id))
+
+  // allow(mass-assignment): a manager may change every field of a company.
+  company = patch.applied_to(was)
+  are_domains_sent = body.read().at("domains").has_value()
+  previews.report(view(id, was), company, revise(edit state, id, company, are_domains_sent, now))
+}
+
+// Saves an edit, and returns its effect on the upcoming meetings of the family as it was and as it
+// is.
+fn revise(
+  edit state: State,
+  id: Str,
+  company: Company,
+  are_domains_sent: Bool,
+  now: Moment,
+) -> List<Effect> {
+  before = copy state
+  was = companies.stored(before.companies, id)
+  save(edit state, id, company)
+
+  // A company that changes families takes its deals along, which may affect both.
+  families = companies.families_of(state.companies, [id, companies.head_of(before.companies, id)])
+  members = families.flat_map(it => it.members)
+
+  // A handover would try the waiting meetings again, and a domain alone mustn't change a meeting.
+  if company.is_same_but_for_domains(was) and (are_domains_sent or company != was) {
+    return handover.leave_meetings(state, members, now)
+  }
+
+  for family in families { deputies.refuse_takeover(before, state, family) }
+  handover.update_meetings(edit state, members, now)
 }
 
 fn save(edit state: State, id: Str, company: Company) {

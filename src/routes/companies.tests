@@ -1,6 +1,10 @@
 import random
+import tasks
 import server/scenarios { TestClient }
-import ../scenes { add_company, log_in, open_office, set_domains, set_parent, with_server }
+import ../scenes {
+  add_company, book_at, log_in, open_larger_office, open_office, prospect, set_domains, set_parent,
+  with_server,
+}
 
 test "a family has every branch at any depth, and can't loop" with scenarios {
   with_server(() => {
@@ -133,5 +137,121 @@ test "a search lists each company with the same first word or whole name once, a
       expect pages.flat_map(it => it) == alike.map(it => it.0)
       expect pages.size == max(alike.size.ceil_div(limit), 1) and pages.all(it => it.size <= limit)
     }
+  })
+}
+
+fn link_to(parent: Str) -> Text { json.object().put("parent", parent).finish() }
+
+fn everything(user: TestClient) -> List<Text> {
+  ["/companies", "/meetings", "/clashes"].map(path => user.get(path).body)
+}
+
+test "a link's preview changes nothing, and the link is refused once that's outdated"
+    with scenarios {
+  with_server(() => {
+    (boss, sam) = open_larger_office()
+    (acme, france) = (add_company(boss, "Acme", "DE"), add_company(boss, "Acme France", "FR"))
+    staying = book_at(sam, prospect("Acme", "DE"), "ann", "03-02T10:00").text_at("id")
+    clashing = book_at(sam, prospect("Acme France", "FR"), "bo", "03-02T10:00").text_at("id")
+    moving = book_at(sam, prospect("Acme France", "FR"), "bo", "03-03T10:00").text_at("id")
+    _ = book_at(sam, prospect("Zeta", "FR"), "bo", "03-04T10:00")
+    (path, link, before) = ("/companies/{france}", link_to(acme), everything(sam))
+
+    expect sam.post("{path}/preview", link).status() == 403
+    shown = boss.post("{path}/preview", link)
+    for (list, id) in [("stay", staying), ("move", moving), ("needs_rescheduling", clashing)] {
+      expect shown.int_at("{list}.size") == 1 and shown.text_at("{list}.0.meeting") == id
+    }
+
+    expect everything(sam) == before
+    _ = sam.post("/meetings/{moving}/cancel", "")
+    canceled = everything(sam)
+    fresh = "fingerprint={boss.post("{path}/preview", link).text_at("fingerprint")}"
+    for (query, status, code) in [
+      ("fingerprint={shown.text_at("fingerprint")}", 409, "preview_outdated"),
+      ("fingerprint=", 409, "preview_outdated"),
+      ("dry_run=true", 400, "unknown_name"),
+      ("{fresh}&force=1", 400, "unknown_name"),
+    ] {
+      refused = boss.patch("{path}?{query}", link)
+      expect refused.status() == status and refused.text_at("error") == code
+      expect everything(sam) == canceled
+    }
+
+    applied = boss.patch("{path}?{fresh}", link)
+    expect applied.body == sam.get("/companies").json_at("items.1")
+      and applied.text_at("parent") == acme
+    for id in [staying, clashing] {
+      meeting = sam.get("/meetings/{id}")
+      expect meeting.text_at("ownership.owner") == "ann"
+      expect meeting.text_at("slot.start") == "2027-03-02T10:00:00.000Z"
+    }
+
+    expect scenes.clashes(sam).is_empty()
+  })
+}
+
+test "a fingerprint is for one edit of one company, as that was when it was previewed"
+    with scenarios {
+  with_server(() => {
+    (boss, sam) = open_larger_office()
+    ids = ["Acme", "Brio", "Kaito"].map(name => add_company(boss, name, "DE"))
+    (path, link) = ("/companies/{ids[1]}", link_to(ids[0]))
+    check = "?fingerprint={boss.post("{path}/preview", link).text_at("fingerprint")}"
+    expect boss.patch("/companies/{ids[2]}{check}", link).text_at("error") == "preview_outdated"
+    expect boss.patch(path + check, link_to(ids[2])).text_at("error") == "preview_outdated"
+
+    // A new meeting that would stay is no obstacle.
+    expect book_at(sam, prospect("Acme", "DE"), "ann", "03-02T10:00").status() == 201
+    expect boss.patch(path + check, link).status() == 200
+    expect boss.patch(path + check, link).text_at("error") == "preview_outdated"
+  })
+}
+
+test "a preview is refused just as the edit is" with scenarios {
+  with_server(() => {
+    (boss, sam) = open_larger_office()
+    _ = scenes.add_absence(sam, "ann", "03-01T00:00", "03-22T00:00")
+    acme = book_at(sam, prospect("Acme", "DE"), "cy", "03-02T10:00").text_at("company")
+    japan = add_company(boss, "Acme Japan", "JP")
+    _ = scenes.open_deal(boss, japan, "cy")
+    refusals: List<(Text, Text, Int, Text)> = [
+      (japan, link_to(acme), 409, "deputy_cannot_own"),
+      (japan, link_to(japan), 409, "parent_loop"),
+      (japan, `{"aliases":["ACME"]}`, 409, "name_taken"),
+      (japan, link_to("nobody"), 400, "parent"),
+      (japan, `{"domains":["acme"]}`, 400, "domains[0]"),
+      (japan, `{"domains":null}`, 400, "domains"),
+      (japan, `{"owner":"bo"}`, 400, "unknown_name"),
+      (japan, `{`, 400, "error"),
+      ("nobody", `{}`, 404, "not_found"),
+    ]
+
+    for (id, body, status, word) in refusals {
+      (shown, refused) =
+        (boss.post("/companies/{id}/preview", body), boss.patch("/companies/{id}", body))
+      expect shown.status() == status and shown.body.contains(word)
+      expect refused.status() == status and refused.body == shown.body
+    }
+  })
+}
+
+test "a booking that races a confirmed link is refused, or makes the preview outdated"
+    with scenarios {
+  with_server(() => {
+    (boss, sam) = open_larger_office()
+    (acme, france) = (add_company(boss, "Acme", "DE"), add_company(boss, "Acme France", "FR"))
+    fingerprint = boss.post("/companies/{france}/preview", link_to(acme)).text_at("fingerprint")
+    statuses = simulate(only: [], () => tasks.map_index(2, i => {
+      reply = if i == 0 {
+        book_at(sam, prospect("Acme France", "FR"), "bo", "03-02T10:00")
+      } else {
+        boss.patch("/companies/{france}?fingerprint={fingerprint}", link_to(acme))
+      }
+
+      reply.status()
+    }))
+
+    expect statuses == [201, 409] or statuses == [409, 200]
   })
 }

@@ -86,5 +86,5 @@ fn save(edit state: State, id: Str, deal: Deal, now: Moment) {
   state.deals.put(id, deal)
   family = companies.family_of(state.companies, deal.company)
   deputies.refuse_takeover(before, state, family)
-  handover.update_meetings(edit state, family.members, now)
+  _ = handover.update_meetings(edit state, family.members, now)
 }
