@@ -25,6 +25,8 @@ type Step =
   | redraw(Plan)
   | adopt(Firm, Firm?)
   | describe(Firm, Place, Scale)
+  | set_domain(Firm, Bool)
+  | rule(Firm, Firm, Bool)
   | open(Firm, Person)
   | close(Pick)
   | leave(Person, Span)
@@ -46,6 +48,8 @@ fn Model.perform(edit self, step: Step) {
       @edit_company(firm, Company { ..@accounts.companies[Int(firm)], parent })
     :describe(firm, place, scale) =>
       @edit_company(firm, Company { ..@accounts.companies[Int(firm)], place, scale })
+    :set_domain(firm, is_shared) => @set_domain(firm, if is_shared { "shared" } else { firm.name })
+    :rule(one, other, is_withdrawn) => @rule(one, other, is_withdrawn)
     :open(firm, rep) => @open(firm, rep)
     :close(pick) => if not @accounts.deals.is_empty() {
       var next = copy @accounts
@@ -149,7 +153,8 @@ fn Model.cancel(edit self, index: Int) {
 fn Model.edit_company(edit self, firm: Firm, company: Company) {
   parent = company.parent.map(it => json.quote(@accounts.companies[Int(it)].id)) else "null"
   fields = "\"location\":\"{company.place.code}\",\"employees\":{company.scale.employees}"
-  reply = @boss.patch("/companies/{company.id}", "\{{fields},\"parent\":{parent}\}")
+  before = listed(@boss)
+  (shown, reply) = @preview_and_patch(firm, "\{{fields},\"parent\":{parent}\}")
   if company.parent is some(above) and @accounts.is_under(above, firm) {
     expect reply.status() == 409 and reply.text_at("error") == "parent_loop"
     return
@@ -157,7 +162,37 @@ fn Model.edit_company(edit self, firm: Firm, company: Company) {
 
   var next = copy @accounts
   next.companies[Int(firm)] = company
+  relatives = @relatives(firm, next)
   @change_accounts(firm, next, reply, 200)
+  if reply.status() == 200 { @compare_report(shown, before, relatives) }
+}
+
+// Expects the preview to change nothing, and to be refused just as the edit is.
+fn Model.preview_and_patch(self, firm: Firm, body: Str) -> (Reply, Reply) {
+  (path, before) = ("/companies/{@accounts.companies[Int(firm)].id}", listed(@boss))
+  saved = @boss.get(path).body
+  shown = @boss.post("{path}/preview", body)
+  expect listed(@boss) == before and @boss.get(path).body == saved
+
+  fingerprint = if shown.status() == 200 { shown.text_at("fingerprint") } else { "none" }
+  reply = @boss.patch("{path}?fingerprint={fingerprint}", body)
+  expect reply.status() == shown.status() and (reply.status() == 200 or reply.body == shown.body)
+  (shown, reply)
+}
+
+// This and `rule` leave the models as they are, since neither may change an owner or a meeting.
+fn Model.set_domain(self, firm: Firm, label: Str) {
+  before = listed(@boss)
+  (shown, _) = @preview_and_patch(firm, `{"domains":["LABEL.com"]}`.replace("LABEL", label))
+  @compare_report(shown, before, @relatives(firm, @accounts))
+}
+
+fn Model.rule(self, one: Firm, other: Firm, is_withdrawn: Bool) {
+  ids = [one, other].map(it => @accounts.companies[Int(it)].id)
+  path = "/companies/{ids[0]}/unrelated/{ids[1]}"
+  reply = if is_withdrawn { @boss.delete(path) } else { @boss.put(path, "") }
+  is_refused = not is_withdrawn and @accounts.head(one) == @accounts.head(other)
+  expect reply.status() == if is_refused { 409 } else { 204 }
 }
 
 fn Model.open(edit self, firm: Firm, rep: Person) {
@@ -192,10 +227,14 @@ fn Model.change_accounts(edit self, firm: Firm, next: Accounts, reply: Reply, st
   }
 
   expect reply.status() == status
-  relatives = Firm.all.filter(
+  @hand_over(next, @relatives(firm, next))
+}
+
+// Returns the firm's family, as it is and as it would be.
+fn Model.relatives(self, firm: Firm, next: Accounts) -> List<Firm> {
+  Firm.all.filter(
     it => @accounts.head(it) == @accounts.head(firm) or next.head(it) == next.head(firm)
   )
-  @hand_over(next, relatives)
 }
 
 fn Model.hand_over(edit self, next: Accounts, firms: [Firm]) {
@@ -203,17 +242,21 @@ fn Model.hand_over(edit self, next: Accounts, firms: [Firm]) {
   @accounts = next
 }
 
-// Compares the preview's three lists with the meetings as they're read before and after the change.
 fn Model.redraw(edit self, plan: Plan) {
   before = listed(@boss)
   shown = @boss.post("/territories/preview", plan.json())
   expect shown.status() == 200 and listed(@boss) == before
   expect @boss.put("/territories", plan.json()).body == shown.body
   @hand_over(Accounts { ..@accounts, plan }, Firm.all)
+  @compare_report(shown, before, Firm.all)
+}
 
+// Compares the preview's three lists with the meetings as they're read before and after the change.
+fn Model.compare_report(self, shown: Reply, before: [Listed], firms: [Firm]) {
   var happened = Report {}
   for index, after in listed(@boss) {
-    if not @diary.is_upcoming(@diary.meetings[index]) { continue }
+    meeting = @diary.meetings[index]
+    if not @diary.is_upcoming(meeting) or not firms.has(meeting.firm) { continue }
     was = before[index]
     effect = Effect {
       meeting: was.id,
