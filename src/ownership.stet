@@ -4,7 +4,7 @@ import json { Json }
 import ./companies { Company, Family }
 import ./deals { OpenDeal }
 import ./state { State }
-import ./territories { Plan }
+import ./territories { Atlas, Plan }
 
 pub data DealRule { deal: Text, company: Text }
 pub data TerritoryRule { territory: Text }
@@ -65,6 +65,13 @@ pub fn decide(plan: Plan, account: Account, is_head: Bool) -> Ownership {
   }
 
   Ownership { owner: territory.rep, rule }
+}
+
+// Returns the owner that `decide` would name. This is for many accounts at once, since it doesn't
+// search the whole plan for each.
+pub fn owner_of(atlas: Atlas, account: Account) -> Text {
+  oldest = account.open_deals.min_by(it => it.id[..]) else return atlas.rep_for(account.head)
+  oldest.rep
 }
 
 pub fn account_of(state: State, family: Family) -> Account {

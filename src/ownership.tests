@@ -1,3 +1,4 @@
+import random
 import ./companies { Employees }
 import ./locations { Location }
 import ./territories { Territory }
@@ -34,4 +35,31 @@ test "the rule says whether the territory was the company's own, its parent's or
     == :parent_territory(ParentRule { territory: "America", head: "head" })
   expect decide(sample_plan, account_in("JP", 10), is_head: true)
     == Ownership { owner: "flo", rule: :fallback }
+}
+
+test "an atlas gives every account the owner that the plan does" (seed: Int) {
+  places: List<Location> = ["US", "US-CA", "US-TX", "CA", "DE"]
+  var rng = random.new(seed)
+  territories = List.filled_by(rng.below(8), index => {
+    least = rng.below(4)
+    Territory {
+      name: "T{index}",
+      rep: "rep-{index}",
+      locations: List.filled_by(rng.below(3), _ => places[rng.below(5)]),
+      min_employees: least,
+      max_employees: if rng.below(2) == 0 { least + rng.below(3) } else { none },
+    }
+  })
+
+  plan = Plan { territories, fallback: "flo" }
+  atlas = Atlas(plan)
+  deals = ["2", "1", "3"].map(id => OpenDeal { id, company: "head", rep: "dealer-{id}" })
+  for place in places {
+    for employees in 0..7 {
+      for open_deals in [deals[..0], deals[..]] {
+        account = Account { ..account_in(place, employees), open_deals }
+        expect owner_of(atlas, account) == decide(plan, account, is_head: true).owner
+      }
+    }
+  }
 }

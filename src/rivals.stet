@@ -9,7 +9,7 @@ import ./ownership
 import ./prospects { Likeness }
 import ./rulings
 import ./state { State }
-import ./territories { Plan }
+import ./territories { Atlas }
 
 pub data Rival is Json { id: Text, name: Name, owner: Text }
 
@@ -44,16 +44,16 @@ data Member { id: Text, family: Int, owner: Text }
 
 // The companies of the families that have been read so far.
 type Directory {
-  plan: Plan?,
+  atlas: Atlas?,
   known: Map<Text, Frozen<Member>> = Map(),
   unrelated: Map<Int, Frozen<Set<Int>>> = Map(),
 }
 
 fn Directory.member(edit self, state: State, id: Str) -> Frozen<Member> {
   if @known.get(id) is some(member) { return member }
-  plan = @plan else panic("nothing is offered or booked before there's a plan")
+  atlas = @atlas else panic("nothing is offered or booked before there's a plan")
   relatives = companies.family_of(state.companies, id)
-  owner = ownership.decide(plan, ownership.account_of(state, relatives), is_head: true).owner
+  owner = ownership.owner_of(atlas, ownership.account_of(state, relatives))
   family = @known.size
   for relative in relatives.members {
     @known[relative] = Frozen.of(Member { id: relative, family, owner })
@@ -107,7 +107,9 @@ pub type Finder {
   batch_size: Int = 100,
 }
 
-pub fn Finder.new(state: State) -> Finder { Finder { directory: Directory { plan: state.plan() } } }
+pub fn Finder.new(state: State) -> Finder {
+  Finder { directory: Directory { atlas: state.plan().map(plan => Atlas(plan)) } }
+}
 
 pub fn Finder.owner_of(edit self, state: State, id: Str) -> Text {
   @directory.member(state, id).owner

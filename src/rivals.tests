@@ -9,7 +9,7 @@ import ./scenes {
   add_company, ask, book_at, ids_at, open_larger_office, prospect, reschedule_to, set_domains,
   with_server,
 }
-import ./territories { Territory }
+import ./territories { Plan, Territory }
 
 fn id_of(index: Int) -> Text { index.zero_pad(2) }
 

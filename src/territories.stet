@@ -22,10 +22,39 @@ pub fn Territory.covers(self, company: Company) -> Bool {
     or any area in @locations { locations.contains(area, company.location) }
   claim result == (is_in_size and is_in_area)
 
-  if company.employees < @min_employees { return false }
-  if @max_employees is some(most) and company.employees > most { return false }
+  if not @takes_size(company.employees) { return false }
   @locations.is_empty() or @locations.any(area => locations.contains(area, company.location))
+}
+
+fn Territory.takes_size(self, employees: Employees) -> Bool {
+  @min_employees <= employees <= (@max_employees else employees)
 }
 
 // The first territory that covers a company wins, and `fallback` gets those that none covers.
 pub data Plan is Json { territories: List<Territory>, fallback: RepId }
+
+// A plan with an index, for looking up thousands of companies. `by_area` has the positions of the
+// territories that list each location, and has those that cover them all under "".
+pub type Atlas { plan: Plan, by_area: Map<Text, List<Int>> }
+
+pub fn Atlas.new(take plan: Plan) -> Atlas {
+  var by_area = Map<Text, List<Int>>()
+  for position, territory in plan.territories {
+    if territory.locations.is_empty() { by_area.get_or_insert("", []).push(position) }
+    for area in territory.locations { by_area.get_or_insert(area, []).push(position) }
+  }
+
+  Atlas { plan, by_area }
+}
+
+// Returns the representative to whom the plan gives this company.
+pub fn Atlas.rep_for(self, company: Company) -> RepId {
+  areas: [Str; 3] = ["", company.location.cut('-').0, company.location]
+  firsts = areas.filter_map(area => @first_in(area, company.employees))
+  @plan.territories[firsts.min() else return @plan.fallback].rep
+}
+
+fn Atlas.first_in(self, area: Str, employees: Employees) -> Int? {
+  positions = try @by_area.get(area)
+  positions.first_where(it => @plan.territories[it].takes_size(employees))
+}
