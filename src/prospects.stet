@@ -1,7 +1,6 @@
 // Matches what an assistant enters about a prospect with the companies on record.
 import error
 import json { Json }
-import server/store
 import ./companies { Companies, Company, Domains, Employees }
 import ./domains { Domain }
 import ./locations { Location }
@@ -49,27 +48,26 @@ pub fn find_or_add(edit state: State, prospect: Prospect, new_id: Str) -> Text {
 // What makes companies look alike: a domain, or one of the ways that a name begins.
 pub type Likeness = domain(Text) | beginning(Text)
 
-// Returns a page of the ids of the companies that have a likeness and are wanted. The oldest is
-// first, except that shorter names come before longer ones. Aliases can make a company come up
-// twice.
-pub fn Likeness.page(
-  self,
-  all: Companies,
-  cursor: Str,
-  limit: Int,
-  is_wanted: fn(Str) -> Bool,
-) -> store.Page<Text> {
-  match self {
-    :domain(name) => all
-      .all_with_key(it => it.domain, name).page<Text>(cursor, limit, (id, _) => if is_wanted(id) {
-        id
-      } else {
-        none
-      })
-    :beginning(words) => all
-      .all_by(it => it.beginning_and_word_count)
-      .under(words).page<Text>(cursor, limit, (id, _) => if is_wanted(id) { id } else { none })
+// Reads the ids of the companies that have a likeness, in ever larger batches. The oldest is first,
+// except that shorter names come before longer ones. Aliases can make a company come up twice.
+pub type Reader { likeness: Likeness, count: Size = 0, has_ended: Bool = false }
+
+pub fn Reader.new(take likeness: Likeness) -> Reader { Reader { likeness } }
+
+// This starts from the top each time. A page could go on from its cursor, but unpacks every row.
+pub fn Reader.next_batch(edit self, all: Companies) -> List<Text>? {
+  if @has_ended { return none }
+  limit = 4 * @count + 4
+  var ids = match @likeness {
+    :domain(name) => all.all_with_key(it => it.domain, name).limit(limit).keys()
+    :beginning(words) =>
+      all.all_by(it => it.beginning_and_word_count).under(words).limit(limit).keys()
   }
+
+  @has_ended = ids.size < limit
+  batch = ids.split_off(@count)
+  @count += batch.size
+  batch
 }
 
 // Returns the ids that `choose` gives for each of a company's likenesses, in the order of
@@ -87,8 +85,12 @@ const max_lookalikes = 10
 pub fn lookalikes(all: Companies, id: Str) -> List<Text> {
   family = Set.of(companies.family_of(all, id).members)
   found = in_lookalike_order(companies.stored(all, id), likeness => {
-    var seen = Set<Text>()
-    likeness.page(all, "", max_lookalikes, other => not family.has(other) and seen.add(other)).items
+    var reader = Reader(likeness), others = Set<Text>()
+    while others.size < max_lookalikes and reader.next_batch(all) is some(ids) {
+      others.extend(ids.filter(other => not family.has(other)))
+    }
+
+    others.keys().first_items(max_lookalikes)
   })
 
   found.first_items(max_lookalikes)

@@ -77,7 +77,8 @@ fn Directory.unrelated_to(edit self, state: State, own: Member) -> Frozen<Set<In
 type Group {
   runs: List<List<Frozen<Member>>> = [],
   families: Set<Int> = Set(),
-  cursor: Text? = "",  // This is none once they've all been read.
+  reader: prospects.Reader,
+  answers: Map<Int, List<Text>> = Map(),  // by the family that asked, which may have many rulings
 }
 
 fn Group.add(edit self, take member: Frozen<Member>) {
@@ -101,11 +102,7 @@ fn Group.first_rivals(self, own: Member, unrelated: Set<Int>) -> List<Text> {
 }
 
 // Finds the rivals of many companies in one State, and reads each family and likeness only once.
-pub type Finder {
-  directory: Directory,
-  groups: Map<Likeness, Group> = Map(),
-  batch_size: Int = 100,
-}
+pub type Finder { directory: Directory, groups: Map<Likeness, Group> = Map() }
 
 pub fn Finder.new(state: State) -> Finder {
   Finder { directory: Directory { atlas: state.plan().map(plan => Atlas(plan)) } }
@@ -135,13 +132,15 @@ pub fn Finder.rivals_of(edit self, state: State, id: Str) -> List<Rival> {
 // them.
 fn Finder.first_with(edit self, state: State, likeness: Likeness, own: Member) -> List<Text> {
   unrelated = @directory.unrelated_to(state, own)
-  edit group = @groups.get_or_insert(likeness, Group {})
-  loop {
+  edit group = @groups.get_or_insert(likeness, Group { reader: prospects.Reader(likeness) })
+  if group.answers.get(own.family) is some(answer) { return answer }
+
+  var found = group.first_rivals(own, unrelated)
+  while found.size < max_rivals and group.reader.next_batch(state.companies) is some(ids) {
+    for id in ids { group.add(@directory.member(state, id)) }
     found = group.first_rivals(own, unrelated)
-    if found.size == max_rivals { return found }
-    cursor = group.cursor else return found
-    page = likeness.page(state.companies, cursor, @batch_size, _ => true)
-    for id in page.items { group.add(@directory.member(state, id)) }
-    group.cursor = page.next
   }
+
+  group.answers[own.family] = found
+  found
 }

@@ -47,7 +47,7 @@ test "lookalikes and rivals are a plain search's, whatever a finder has read bef
   size = 1 + rng.below(60)
   market = rival_model.draw_market(edit rng, size)
   state = stored(market)
-  var finder = Finder { ..Finder(state), batch_size: 1 + rng.below(15) }
+  var finder = Finder(state)
   for turn in 0..12 {
     firm = if turn == 5 { 0 } else { rng.below(size) }
     expect prospects.lookalikes(state.companies, id_of(firm))
