@@ -1,6 +1,6 @@
 // Fills the built server with as many upcoming meetings as it allows, all of the greatest length
-// and with branches of one family. Then it hands them all over, checks that they outlast a kill,
-// and takes away their host's hours.
+// and with branches of one family. Then it hands them all over by a link, a plan and a deal, checks
+// that they outlast a kill, and takes away their host's hours.
 import exec
 import json { Json }
 import settings
@@ -9,6 +9,10 @@ import time
 import web
 
 const meeting_count = 10_000
+
+pub const tireless: Text =
+  `{"name":"Rep","time_zone":"Europe/Berlin","hours":[{"start":"00:00","end":"00:00",`
+    + `"days":["mon","tue","wed","thu","fri","sat","sun"]}]}`
 
 data Session is Json { token: Text }
 pub data Saved is Json { id: Text }
@@ -90,20 +94,34 @@ fn check_none(api: web.Client, status: Str) {
   if not listing.items.is_empty() { panic("a meeting has the wrong status") }
 }
 
+// Links the family to a parent that's Cy's, as previewed, and then splits it off again.
+fn link_and_split(api: web.Client, head: Str, starts: [Moment]) {
+  parent = api.post_json<Saved>("/companies", `{"name":"Holding","location":"DE","employees":9}`).id
+  deal = json.object().put("company", parent).put("title", "Pilot").put("rep", "cy")
+  _ = api.post_json<Saved>("/deals", deal.finish())
+  for (body, host) in [
+    (json.object().put("parent", parent).finish(), "cy"),
+    (Text(`{"parent":null}`), "ann"),
+  ] {
+    shown = api.post_json<Report>("/companies/{head}/preview", body)
+    check_hosted(shown.move, host, starts)
+    _ = api.request("/companies/{head}?fingerprint={shown.fingerprint}", sending("PATCH", body))
+  }
+}
+
 fn main() { run(branch_count: 100) }
 
 pub fn run(branch_count: Int) {
   var server = start()
   api = log_in()
 
-  tireless = `{"name":"Rep","time_zone":"Europe/Berlin","hours":[{"start":"00:00","end":"00:00",`
-    + `"days":["mon","tue","wed","thu","fri","sat","sun"]}]}`
   for rep in ["ann", "bo", "cy"] { _ = api.request("/reps/{rep}", sending("PUT", tireless)) }
   _ = api.request("/territories", sending("PUT", plan_for("ann")))
   head = api.post_json<Saved>("/companies", `{"name":"Acme","location":"DE","employees":9}`).id
   first = time.date(Clock.now() + 48h).start_of_day()
   starts = List.filled_by(meeting_count, index => first + 8h * index)
   book_all(api, head, branch_count, starts)
+  link_and_split(api, head, starts)
 
   shown = preview(api, "bo")
   check_hosted(shown.move, "bo", starts)
