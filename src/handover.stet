@@ -30,6 +30,16 @@ spec fn is_stored_as(stored: Meetings, effect: Effect, assignment: Assignment) -
   slot == effect.slot and assignment == Assignment { ownership: meeting.ownership, host, host_role }
 }
 
+// Whether each listed meeting changed just as its effect says, and no other meeting changed.
+pub spec fn are_true_effects(listed: [Effect], before: Meetings, after: Meetings) -> Bool {
+  (every effect in listed {
+    is_stored_as(before, effect, effect.before) and is_stored_as(after, effect, effect.after)
+  })
+    and every id: Text {
+      listed.any(it => it.meeting == id) or after.row(id) == before.row(id)
+    }
+}
+
 // Returns whether the rightful owner should attend in place of the present host. A deputy goes on
 // covering for as long as the owner is the same.
 fn needs_new_host(meeting: Meeting, owner: Str) -> Bool {
@@ -161,6 +171,9 @@ fn apply(edit state: State, changes: [Effect]) {
   proved require changes.all_distinct(it => it.meeting)
   proved require every change in changes { is_stored_as(state.meetings, change, change.before) }
   claim every change in changes { is_stored_as(state.meetings, change, change.after) }
+  claim every id: Text {
+    changes.any(it => it.meeting == id) or state.meetings.row(id) == (old state.meetings).row(id)
+  }
 
   for done, change in changes {
     invariant every index, other in changes {
@@ -180,6 +193,8 @@ fn upcoming_with(state: State, company_ids: [Text], now: Moment) -> List<Text> {
 // Call this in any change that may give these companies another owner or rule. It returns the
 // effect on each of their upcoming meetings.
 pub fn update_meetings(edit state: State, company_ids: [Text], now: Moment) -> List<Effect> {
+  claim are_true_effects(result, old state.meetings, state.meetings)
+
   changes = effects(state, upcoming_with(state, company_ids, now), now)
   apply(edit state, changes)
   changes
@@ -187,6 +202,8 @@ pub fn update_meetings(edit state: State, company_ids: [Text], now: Moment) -> L
 
 // Returns the effects on these companies' upcoming meetings of a change that hands none over.
 pub fn leave_meetings(state: State, company_ids: [Text], now: Moment) -> List<Effect> {
+  claim are_true_effects(result, state.meetings, state.meetings)
+
   in_booking_order(upcoming_with(state, company_ids, now)).map(id => {
     meeting = state.meetings.get(id) else panic("meetings are never removed")
     Meeting { company, slot, host, host_role, .. } = meeting

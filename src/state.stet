@@ -138,16 +138,19 @@ pub State is saved_state.Stored {
     is_history_kept = after.meetings.all_old_rows(before.meetings, it => it.is_upcoming(tx.now))
     tx.guard_rule("a past or canceled meeting never changes", is_history_kept)
 
-    are_rivals_answered = after.meetings.all_changes(before.meetings, (_, was, now) => {
-      meeting = now else return false
-      earlier = was else return rivals.first_unanswered(before, after, meeting) is none
-      meeting.unrelated_to == earlier.unrelated_to
-    })
+    // A handover books nothing and changes no answer.
+    are_rivals_answered = are_only_reassigned
+      or after.meetings.all_changes(before.meetings, (_, was, now) => {
+        meeting = now else return false
+        earlier = was else return rivals.first_unanswered(before, after, meeting) is none
+        meeting.unrelated_to == earlier.unrelated_to
+      })
 
-    tx.guard_rule(
+    kept_answers = tx.keeps_rule(
       "a new customer's meeting answers for each listed rival, and keeps that answer",
       are_rivals_answered,
     )
+    proved require kept_answers
 
     affected = families_at_stake(before, after)
     tx.guard_rule(

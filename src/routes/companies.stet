@@ -135,6 +135,10 @@ fn revise(
   are_domains_sent: Bool,
   now: Moment,
 ) -> List<Effect> {
+  claim if succeeds {
+    handover.are_true_effects(result, old state.meetings, state.meetings)
+  }
+
   before = copy state
   was = companies.stored(before.companies, id)
   save(edit state, id, company)
