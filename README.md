@@ -4,7 +4,8 @@ An HTTP service that books sales meetings with the rightful representative.
 
 An assistant enters a prospect's company, location and size. The service decides who owns the
 account, and offers that owner's times, or a deputy's when the wait is too long. Managers can preview
-a territory change, and see which meetings would stay, move or need rescheduling.
+a territory change or an edit of a company, and see which meetings would stay, move or need rescheduling.
+It also catches similar companies that have different owners, both before booking and after.
 
 An account is a whole family of companies. Its owner comes from the first rule that applies, which
 every offer and meeting names:
@@ -49,6 +50,9 @@ api POST /territories/preview '{"territories": [], "fallback": "bo"}'
 **After correcting a clock that was fast, save the territory plan again:** send what `GET /territories`
 returns to `PUT /territories`. A handover skips the meetings that look past, and they keep their old
 owner until you do.
+
+**Back up the data before upgrading from a build without domains,** since that build refuses data that this
+one has written.
 
 ## The API
 Bodies are JSON, and `?` marks an optional field. Times are RFC 3339, and a location is an ISO 3166
@@ -147,6 +151,10 @@ The proofs trust the libraries for the store and for time zones, and are about c
   deal or an existing company.
 - A change to a representative, such as new hours, changes no meeting, territory, deal or existing
   company.
+- Nor does making or withdrawing a ruling. An edit of a company's domains alone changes no meeting.
+- A booking of a new company without a parent is saved only if its `unrelated_to` has every rival that
+  was found for it in that same change. Finding them is only tested. No meeting's `unrelated_to` ever
+  changes.
 - Unless it's rescheduled, a meeting stays with its host or passes to its owner. If it has a new owner
   who doesn't host it, it's marked until its owner does, or it's rescheduled.
 - No representative, company or deal is removed, and a deal only ever changes by closing.
@@ -162,21 +170,23 @@ only tested.
 | A booking or a rescheduling has the chosen time and host and the rightful owner. The host is free, and is the owner or a deputy who may cover then. Any such choice passes the check of host and time | That nothing else refuses a valid booking |
 | A handover gives a meeting to its new owner just when they were found to be free, and an upcoming meeting that's marked has the status `needs_rescheduling` | Finding out who's free, when meetings compete for a time |
 | Any other upcoming meeting is `booked` if its host's saved hours cover all of it and none of their absences touches it, and otherwise `needs_rescheduling` | Looking up the host's time zone, and that lists, filters and reports go by that status |
-| A territory change does to each meeting just what its reported `before` and `after` say, and changes no other | That every upcoming meeting is reported, in the right one of the three lists, and that a preview gives the same report |
+| A territory change, or an edit of a company, does to each meeting just what its reported `before` and `after` say, and changes no other | That every upcoming meeting (for a company, of its old and new families) is reported, in the right one of the three lists, and that a preview gives the same report |
 
 **Checked on every change**, which isn't saved otherwise, but not proved:
 - A deputy doesn't acquire a company that they covered by a deal that was opened afterward.
 - The upcoming meetings that the change could affect have their rightful owner and rule.
 - Nobody hosts two meetings at once, and past and canceled meetings don't change.
 - No company is given a name or an alias that another has.
-- Only managers change representatives, territories, deals or existing companies.
+- Only managers change representatives, territories, deals, rulings or existing companies.
 
 The first two checks share code with the routes, so generated histories also compare the server with a
 plain model that shares none. The same histories compare each preview with what then happened to the
 meetings, and generated calendars compare offers and bookings with a plain search. Which meetings pass
-on, when they compete for a time, is compared with a search of every outcome.
+on, when they compete for a time, is compared with a search of every outcome. Lookalikes and rivals
+are compared with a plain search of generated companies, deals and rulings.
 
-**Only tested:** the rest, including sign-in, matching company names, lookalikes, `like`, a preview's
-fingerprint, the refusal of other query parameters, what a refusal says and that it changes nothing. The
-tests include races and crashes. On the built server, they hand over 10,000 meetings, mark them all by a
-change of hours, and run the longest searches for a free time.
+**Only tested:** the rest, including sign-in, matching company names, a domain's form, lookalikes, rivals
+and their owners, the list of clashes, `like`, a preview's fingerprint, the refusal of other query
+parameters, what a refusal says and that it changes nothing. The tests include races and crashes. On the
+built server, they hand over 10,000 meetings, mark them all by a change of hours, run the longest searches
+for a free time, and find the one rival among 10,000 lookalikes (100,000 in slow/).
