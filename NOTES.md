@@ -1,9 +1,11 @@
 # Notes
 
 ## Open questions
-- **Does rule 13 cover a new name or alias?** It's taken not to. Either may make a likeness, but like any
-  other edit it has always given the family's waiting meetings another try, and it still does. An edit
-  of `domains` alone doesn't. The alternative is to try them only when a parent, location or size changes.
+- **May a deal be passed to a deputy who covered that customer?** It's taken that rule 3 forbids it, even
+  if the deal is older than the covered meeting. So for that rule alone, a passed deal counts as opened when
+  it was last passed. A pass that would win a deputy the company is refused, and so is a later closing or
+  change of parent that would let the passed deal win it. The alternative is to treat a pass as a manager's
+  gift, like a territory, which would make it an exception to rule 3.
 
 ## Rules that must always hold
 1. Every meeting has exactly one owner, and names the rule that chose that person.
@@ -22,6 +24,8 @@
     even when two are booked at once.
 13. A likeness, a domain or a ruling never by itself changes an owner or a meeting.
 14. A company's preview changes nothing, and shows just what the edit would do.
+15. Passing a deal never alters a time promised to a customer.
+16. Passing a deal changes no other deal, and no other family's owner or meetings.
 
 ## Other rules
 - One server is for one sales team, and every user sees all of its data. Representatives aren't users.
@@ -59,18 +63,23 @@
 - New hours or a new time zone are never refused for the sake of existing meetings. Only the host's
   hours count for a meeting, and working time is what it is for booking.
 - A new deputy leaves existing meetings as they are.
-- Opening or closing a deal, and editing a company, hand meetings over as a territory change does. An
-  edit that sends `domains` and changes nothing else hands none over, not even one that's waiting.
+- Opening, passing or closing a deal, whether or not it holds the account, and editing a company, hand
+  meetings over as a territory change does. An edit that sends `domains` and changes nothing else hands
+  none over, not even one that's waiting. Nor does passing a deal to the person who has it.
 - A handover takes meetings in the order of booking. Each passes to its new owner if it can, along
   with any that have to make room for it, so two people can swap meetings at the same hour.
 - A meeting that waits for its new owner is tried again at each later handover of its family. It can
   also be rescheduled to its own time, once the owner is free then.
-- While a family has an open deal, a new one has to be for its owner. A closed deal holds nothing.
+- While a family has an open deal, a new one has to be for its owner, but an open one can be passed to
+  someone else. A closed deal holds nothing.
+- A deal can be passed to a deputy who covered the customer if it wins them nothing: if it doesn't hold
+  the account, or they'd own that without it, by territory or by a deal that they had before the meeting.
 - A meeting is past from the moment that it starts.
 - A meeting no longer counts as a deputy's cover once it's canceled or its owner hosts it.
-- Representatives, companies, deals and meetings are never deleted. When a representative leaves,
-  close their deals, take them out of the plan and out of anyone's `deputy`, and record an absence,
-  which marks the meetings that they were to cover.
+- Representatives, companies, deals and meetings are never deleted. When a representative leaves, first
+  pass each of their open deals to a colleague, including those that don't hold an account yet. If that's
+  refused because the colleague covered the customer, choose another. Then take them out of the plan and
+  out of anyone's `deputy`, and record an absence, which marks the meetings that they were to cover.
 - The quotas are 10,000 upcoming meetings, 100,000 companies, 5,000 representatives, 1,000 absences
   for each, 50 reschedulings of a meeting, and 64 KiB for a request.
 
@@ -100,3 +109,4 @@
 - Shifts aren't joined. A quarter-hour is working time only if one shift covers all of it.
 - A write that's repeated with the same `Idempotency-Key` gets its first reply. That may say `booked`
   though the host's hours or absences have changed since, which rule 9 doesn't cover.
+- A new name or alias gives the family's waiting meetings another try, which rule 13 doesn't cover.
