@@ -4,13 +4,18 @@ import server/store
 import ./companies { Family }
 import ./names { Name }
 
-pub data Deal is Json {
+pub data Deal {
   company: Text,
   title: Name,
   rep: Text,
   opened_at: Moment,
   closed_at: Moment? = none,
+  pass_id: Text? = none,  // made when the deal was last passed, to place that among other events
 }
+
+// `pass_id` is saved, but never shown.
+pub Deal is Json { skip pass_id }
+pub Deal is store.Row
 
 pub data DealIndexes { open_with: store.Index<Text> }
 
@@ -21,6 +26,12 @@ pub DealIndexes is store.Indexes<Text, Deal> {
 }
 
 pub type Deals = store.Table<Text, Deal, store.InMemory, DealIndexes>
+
+// Returns an id that was made when the deal's present representative got it.
+pub fn held_since(deals: Deals, id: Str) -> Text {
+  deal = deals.get(id) else panic("deals are never removed")
+  deal.pass_id else id
+}
 
 // An older deal has a lower id, even if the clock was set back between the two.
 pub data OpenDeal { id: Text, company: Text, rep: Text }

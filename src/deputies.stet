@@ -1,8 +1,9 @@
 // A deputy who covers a meeting never acquires the account. Covering has no part in deciding an
-// owner, which leaves a deal that's opened afterward. Such a deal can come to hold the account long
-// after it's opened, when families merge or split, or when an older deal closes.
+// owner, which leaves a deal that's opened for them afterward, or passed to them. Such a deal can
+// come to hold the account much later, when families merge or split, or when an older deal closes.
 import error
 import ./companies { Family }
+import ./deals
 import ./ownership { Account, Ownership }
 import ./state { State }
 
@@ -44,14 +45,21 @@ pub fn takeover(before: State, after: State, family: Family) -> Takeover? {
     open_deals: account.open_deals.filter(it => it.rep != owner),
   }
 
-  if ownership.decide(plan, without_theirs, is_head: true).owner == owner { return none }
+  runner_up = ownership.decide(plan, without_theirs, is_head: true)
+  if runner_up.owner == owner { return none }
+
+  // Any of their deals that's older than the runner-up's would win, so the first they got counts.
+  leading =
+    account.open_deals.filter(it => runner_up.rule is not :open_deal(next) or it.id < next.deal)
+  held_since = leading.map(it => deals.held_since(after.deals, it.id)).min()
+    else panic("the winning deal leads")
 
   // This reads the meetings as they were, since a handover turns a deputy who wins into the owner.
   // Ids are compared because they follow the order of events, even if the clock was set back.
   var previous = ownership.Lookup(before)
   for company in family.members {
     covered = before.meetings.all_with_key(it => it.company_and_deputy, (company, owner)).keys()
-    if covered.any(meeting => meeting < winning.deal)
+    if covered.any(meeting => meeting < held_since)
         and previous.of_company(before, company).owner != owner {
       return Takeover { deputy: owner, company, deal: winning.deal }
     }

@@ -117,17 +117,28 @@ pub State is saved_state.Stored {
     )
     proved require kept_marks
 
-    // A deal that was reopened or reassigned would keep its age, and so outrank later ones.
+    // A deal that was reopened or moved to another company would outrank later ones by its age.
     are_records_kept = after.reps.all_changes(before.reps, (_, _, now) => now is not none)
       and after.companies.all_changes(before.companies, (_, _, now) => now is not none)
       and after.deals.all_changes(before.deals, (_, was, now) => {
         deal = now else return false
-        was is none or was == Deal { ..deal, closed_at: none }
+        earlier = was else return true
+        earlier == Deal { ..deal, closed_at: none } or is_passed_on(earlier, deal)
       })
 
-    kept_records =
-      tx.keeps_rule("representatives and companies stay, and a deal only closes", are_records_kept)
+    kept_records = tx.keeps_rule(
+      "representatives and companies stay, and an open deal only closes or passes",
+      are_records_kept,
+    )
     proved require kept_records
+
+    // The rule about deputies relies on this, to tell whether a cover or a pass came first.
+    are_passes_in_order = after.deals.all_changes(before.deals, (id, was, now) => {
+      not is_rep_changed(was, now)
+        or before.meetings.all().after(deals.held_since(after.deals, id)).count() == 0
+    })
+
+    tx.guard_rule("a pass is recorded as later than every booking so far", are_passes_in_order)
 
     are_names_unshared = after.companies.all_changes(before.companies, (id, _, _) => {
       not companies.takes_used_name(before.companies, after.companies, id)
@@ -154,7 +165,7 @@ pub State is saved_state.Stored {
 
     affected = families_at_stake(before, after)
     tx.guard_rule(
-      "a deputy never acquires an account by a deal opened after covering",
+      "a deputy never acquires an account by a deal that they got after covering",
       affected.all(family => deputies.takeover(before, after, family) is none),
     )
 
@@ -171,6 +182,16 @@ fn is_time_accounted_for(promised: Meeting, meeting: Meeting, user: Str, now: Mo
   meeting.reschedulings
       == promised.reschedulings + [Rescheduling { previous: promised.slot, user, at: now }]
     and meeting.slot.minutes == promised.slot.minutes
+}
+
+fn is_rep_changed(was: Deal?, now: Deal?) -> Bool {
+  was is some(earlier) and now is some(deal) and deal.rep != earlier.rep
+}
+
+fn is_passed_on(earlier: Deal, deal: Deal) -> Bool {
+  earlier.closed_at is none
+    and deal.rep != earlier.rep
+    and deal == Deal { ..earlier, rep: deal.rep, pass_id: deal.pass_id }
 }
 
 fn are_rightfully_owned(state: State, ids: [Text], now: Moment) -> Bool {

@@ -234,8 +234,8 @@ test "a past or canceled meeting never changes" {
   })) == broken
 }
 
-test "representatives and companies stay, and a deal only closes" {
-  rule = "representatives and companies stay, and a deal only closes"
+test "representatives and companies stay, and an open deal only closes or passes" {
+  rule = "representatives and companies stay, and an open deal only closes or passes"
   var before = office()
   before.reps.put("di", some_rep)
   closed = Deal { ..deal_with("zeta"), closed_at: Moment.epoch() }
@@ -245,6 +245,31 @@ test "representatives and companies stay, and a deal only closes" {
   expect broken_rule_from(before, state => state.deals.put("d1", deal_with("acme"))) == rule
   expect broken_rule_from(before, state => state.deals.remove("d1")) == rule
   expect broken_rule_from(before, state => state.reps.remove("di")) == rule
+
+  passed = Deal { ..deal_with("zeta"), rep: "di", pass_id: "p" }
+  expect broken_rule_from(before, state => state.deals.put("d1", passed)) == ""
+  expect broken_rule_from(before, state => pass(edit state, "d0", "di")) == rule
+  for tampered in [
+    Deal { ..passed, rep: "bo" },
+    Deal { ..passed, company: "acme" },
+    Deal { ..passed, title: "Pilot" },
+    Deal { ..passed, opened_at: at("03-01T09:00") },
+    Deal { ..passed, closed_at: at("03-01T09:00") },
+  ] {
+    expect broken_rule_from(before, state => state.deals.put("d1", tampered)) == rule
+  }
+}
+
+// By its id, the usual pass is later than the office's meeting.
+fn pass(edit state: State, id: Str, rep: Str, pass_id: Text? = "p") {
+  expect state.deals.update(id, it => { it = Deal { ..it, rep, pass_id } })
+}
+
+test "a pass is recorded as later than every booking so far" {
+  rule = "a pass is recorded as later than every booking so far"
+  expect broken_rule(state => pass(edit state, "d1", "di", pass_id: "n")) == ""
+  expect broken_rule(state => pass(edit state, "d1", "di", pass_id: "l")) == rule
+  expect broken_rule(state => pass(edit state, "d1", "di", pass_id: none)) == rule
 }
 
 test "no company is given another's name" {
@@ -333,8 +358,8 @@ test "the family that a company leaves is checked too" {
   expect broken == "every upcoming meeting has its rightful owner and rule"
 }
 
-test "a deputy never acquires an account by a deal opened after covering" {
-  rule = "a deputy never acquires an account by a deal opened after covering"
+test "a deputy never acquires an account by a deal that they got after covering" {
+  rule = "a deputy never acquires an account by a deal that they got after covering"
   var covered = office()
   edit_meeting(edit covered, it => { it = Meeting { ..it, host: "bo", host_role: :deputy } })
 
@@ -351,4 +376,23 @@ test "a deputy never acquires an account by a deal opened after covering" {
   })
 
   expect broken == if keeps_older_deal { "" } else { rule }
+}
+
+test "a deal that's older than a cover counts from when it was passed to the deputy" {
+  rule = "a deputy never acquires an account by a deal that they got after covering"
+  var covered = office()
+  edit_meeting(edit covered, it => { it = Meeting { ..it, host: "cy", host_role: :deputy } })
+  covered.deals.put("d2", deal_with("lyon"))
+  now = "03-03T09:00"
+  expect broken_rule_from(covered, now: now, state => pass(edit state, "d2", "di")) == ""
+  expect broken_rule_from(covered, now: now, state => pass(edit state, "d2", "cy")) == rule
+
+  // If the next deal in line was Cy's before the cover, the older one wins Cy nothing.
+  (pass_id, expected) = each(("l", ""), ("n", rule))
+  covered.deals.put("d4", deal_with("acme"))
+  pass(edit covered, "d4", "cy", pass_id)
+  expect broken_rule_from(covered, now: now, state => pass(edit state, "d2", "cy")) == expected
+
+  covered.deals.put("d3", deal_with("acme"))
+  expect broken_rule_from(covered, now: now, state => pass(edit state, "d2", "cy")) == rule
 }
