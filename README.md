@@ -90,6 +90,7 @@ with the same `Idempotency-Key` header is done only once, and gets its first rep
 | `PATCH /companies/:id` | any of a company's fields. It checks that report's `?fingerprint=`, and refuses other query parameters, as `PUT /territories` does |
 | `PUT /companies/:id/unrelated/:other` | nothing. It rules the two unrelated, and `DELETE` withdraws that |
 | `POST /deals` | `company`, `title`, `rep?` (the account's owner) |
+| `POST /deals/:id/pass` | `rep`, who gets that open deal. It returns the deal |
 | `POST /territories/preview` | `fallback`, and `territories` in order of priority. Each has `name`, `rep`, `locations?` (everywhere), `min_employees?` and `max_employees?` |
 | `PUT /territories` | the same. With a preview's `?fingerprint=`, it's refused if the effects have changed since. Any other query parameter gets 400 `unknown_name` |
 | `POST /users` | `name`, `password`, `role` (`assistant` or `manager`) |
@@ -135,6 +136,11 @@ a new owner who can't make the promised time, and then its `host_role` is `forme
 `former_deputy` in place of `owner` or `deputy`. In every case, the time stands until someone
 reschedules it.
 
+A **passed deal** keeps its id, company, title, `opened_at` and place among its family's open deals. If
+it holds the account, the account and its upcoming meetings go with it. The family's other deals stay
+where they are. An unknown deal gets 404, then a missing or unknown `rep` gets 400, and then a closed deal
+gets 409 `closed`. Passing a deal to the person who has it changes nothing.
+
 Opening a deal, closing one or changing a company's parent gets 409 `deputy_cannot_own` if a deputy's
 later deal would then win them a company that they covered. The message gives the deputy's id and that
 company's name. If the deal is already open, it also gives the id and title of that deal, which has to be
@@ -157,7 +163,8 @@ The proofs trust the libraries for the store and for time zones, and are about c
   changes.
 - Unless it's rescheduled, a meeting stays with its host or passes to its owner. If it has a new owner
   who doesn't host it, it's marked until its owner does, or it's rescheduled.
-- No representative, company or deal is removed, and a deal only ever changes by closing.
+- No representative, company or deal is removed, and a deal only ever changes while it's open: by closing,
+  or by passing to another representative.
 
 **Proved of the functions that decide.** What the routes pass to them, and show of their answers, is
 only tested.

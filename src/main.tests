@@ -29,7 +29,8 @@ fn set_up_users(name: Str) -> Customer {
   _ = set_parent(manager, branch, head)
   _ = scenes.set_domains(manager, branch, ["{name}.com", "{name}.fr"])
   _ = manager.post("/deals/{open_deal(manager, head).text_at("id")}/close", "")
-  _ = open_deal(manager, branch, name)
+  deal = open_deal(manager, branch, name).text_at("id")
+  for rep in ["cy", name] { _ = scenes.pass_deal(manager, deal, rep) }
 
   lyon = prospect("{name} Lyon", "FR", branch, "{name}.com")
   _ = ask(assistant, lyon)

@@ -106,6 +106,10 @@ pub fn open_deal(
   )
 }
 
+pub fn pass_deal(manager: TestClient, id: Str, rep: Str) -> Reply {
+  manager.post("/deals/{id}/pass", json.object().put("rep", rep).finish())
+}
+
 pub fn close_deal(manager: TestClient, id: Str) -> Reply { manager.post("/deals/{id}/close", "") }
 
 pub fn prospect(

@@ -18,6 +18,7 @@ pub fn add_routes(edit router: http.Router<Text>) {
   router.read("GET /deals", list)
   router.with(limits.for_handover, group => {
     group.write("POST /deals", open)
+    group.write("POST /deals/:id/pass", pass)
     group.write("POST /deals/:id/close", close)
   })
 }
@@ -68,17 +69,39 @@ fn rep_for(state: State, new: NewDeal) -> Text {
   rep
 }
 
+data Recipient is Json { rep: Text }
+
+fn pass(caller: Staff<Text>, request: Request, id: Str, body: http.Later<Recipient>) -> Response {
+  database.write(request, caller, (state, tx) => {
+    var deal = error.found(state.deals.get(id))
+    rep = body.read().rep
+    _ = error.check_field("rep", state.reps.get(rep), "must be a representative's id")
+    refuse_closed(deal)
+
+    // Saving would try the family's waiting meetings again, even if the deal stayed where it is.
+    if rep != deal.rep {
+      deal = Deal { ..deal, rep, pass_id: tx.new_id() }
+      save(edit state, id, deal, tx.now)
+    }
+
+    http.json_of(200, view(id, deal))
+  })
+}
+
 fn close(caller: Staff<Text>, request: Request, id: Str) -> Response {
   database.write(request, caller, (state, tx) => {
     var deal = error.found(state.deals.get(id))
-    if deal.closed_at is not none {
-      fail error.conflict("the deal is already closed", code: "closed")
-    }
-
+    refuse_closed(deal)
     deal.closed_at = tx.now
     save(edit state, id, deal, tx.now)
     http.json_of(200, view(id, deal))
   })
+}
+
+fn refuse_closed(deal: Deal) {
+  if deal.closed_at is not none {
+    fail error.conflict("the deal is already closed", code: "closed")
+  }
 }
 
 fn save(edit state: State, id: Str, deal: Deal, now: Moment) {
