@@ -141,10 +141,10 @@ it holds the account, the account and its upcoming meetings go with it. The fami
 where they are. An unknown deal gets 404, then a missing or unknown `rep` gets 400, and then a closed deal
 gets 409 `closed`. Passing a deal to the person who has it changes nothing.
 
-Opening a deal, closing one or changing a company's parent gets 409 `deputy_cannot_own` if a deputy's
-later deal would then win them a company that they covered. The message gives the deputy's id and that
-company's name. If the deal is already open, it also gives the id and title of that deal, which has to be
-closed first.
+Opening, passing or closing a deal, or changing a company's parent, gets 409 `deputy_cannot_own` if a
+deputy would then win a company that they covered, by a deal that was opened for them or passed to them
+after that meeting was booked. The message gives the deputy's id and that company's name. If the deal is
+already open, it also gives the id and title of that deal, which has to be closed or go to someone else.
 
 ## What's proved, checked and tested
 The proofs trust the libraries for the store and for time zones, and are about calls that return.
@@ -180,7 +180,8 @@ only tested.
 | A territory change, or an edit of a company, does to each meeting just what its reported `before` and `after` say, and changes no other | That every upcoming meeting (for a company, of its old and new families) is reported, in the right one of the three lists, and that a preview gives the same report |
 
 **Checked on every change**, which isn't saved otherwise, but not proved:
-- A deputy doesn't acquire a company that they covered by a deal that was opened afterward.
+- A deputy doesn't acquire a company that they covered by a deal that was opened for them, or passed to
+  them, afterward.
 - The upcoming meetings that the change could affect have their rightful owner and rule.
 - Nobody hosts two meetings at once, and past and canceled meetings don't change.
 - No company is given a name or an alias that another has.

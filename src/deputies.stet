@@ -24,10 +24,19 @@ pub fn refuse_takeover(before: State, after: State, family: Family) {
     values,
   )
 
+  with_deal = values + [("title", deal.title), ("deal", found.deal)]
+  if deal.rep != found.deputy {
+    fail error.with_sentence(
+      refusal,
+      `{deputy} covered "{company}" as a deputy, and would win it by the deal "{title}" ({deal}), so pass that deal to someone else`,
+      with_deal,
+    )
+  }
+
   fail error.with_sentence(
     refusal,
     `{deputy} covered "{company}" as a deputy, and would win it by the deal "{title}" ({deal}), so close that deal first`,
-    values + [("title", deal.title), ("deal", found.deal)],
+    with_deal,
   )
 }
 

@@ -1,8 +1,8 @@
 import json
 import server/scenarios { TestClient }
 import ./scenes {
-  add_absence, add_company, book_at, close_deal, open_deal, open_office, owner_of, plan_json,
-  prospect, put_rep, set_parent, with_server,
+  add_absence, add_company, book_at, close_deal, open_deal, open_office, owner_of, pass_deal,
+  plan_json, prospect, put_rep, set_parent, with_server,
 }
 
 // Cy covers Ann's meeting with Acme, which is either still to come or over. Returns Acme's id.
@@ -77,6 +77,73 @@ test "a manager can still give a deputy the account by territory, and then a dea
     // By now they have the account, so a further deal acquires nothing.
     expect boss.put("/territories", `{"territories":[],"fallback":"ann"}`).status() == 200
     expect open_deal(boss, acme, "cy").status() == 201
+  })
+}
+
+test "a deal can't be passed to a deputy who would win the account, however old it is"
+    with scenarios {
+  with_server(() => {
+    (boss, _) = open_office()
+    lyon = add_company(boss, "Lyon", "FR", parent: add_company(boss, "Acme", "DE"))
+    is_older = each(true, false)
+    if not is_older { _ = cover_acme(boss) }
+    deal = open_deal(boss, lyon, "ann", "Pilot").text_at("id")
+    if is_older { _ = cover_acme(boss) }
+    scenarios.kill()
+    scenarios.start([])
+
+    before = everything(boss)
+    refused = pass_deal(boss, deal, "cy")
+    expect refused.status() == 409 and refused.text_at("error") == "deputy_cannot_own"
+    expect refused.text_at("message")
+      == "cy covered \"Acme\" as a deputy, and would win it by "
+        + "the deal \"Pilot\" ({deal}), so pass that deal to someone else"
+    expect everything(boss) == before
+    expect pass_deal(boss, deal, "bo").status() == 200 and owner_of(boss, lyon) == "bo"
+  })
+}
+
+test "an old deal can only win a deputy the account later if they had it before covering"
+    with scenarios {
+  (is_passed_first, is_merged) = (each(true, false), each(true, false))
+  with_server(() => {
+    (boss, _) = open_office()
+    acme = add_company(boss, "Acme", "DE")
+    other = add_company(boss, "Other", "DE", parent: if is_merged { none } else { acme })
+    older = if is_merged { "" } else { open_deal(boss, acme).text_at("id") }
+    deal = open_deal(boss, other).text_at("id")
+    if is_passed_first { expect pass_deal(boss, deal, "cy").status() == 200 }
+    _ = cover_acme(boss)
+
+    // If Cy already has the deal, this doesn't make it count as any later.
+    expect pass_deal(boss, deal, "cy").status() == 200 and owner_of(boss, acme) == "ann"
+    scenarios.kill()
+    scenarios.start([])
+
+    reply = if is_merged { set_parent(boss, other, acme) } else { close_deal(boss, older) }
+    if is_passed_first {
+      expect reply.status() == 200 and owner_of(boss, acme) == "cy"
+    } else {
+      expect reply.text_at("error") == "deputy_cannot_own" and owner_of(boss, acme) == "ann"
+      expect reply.text_at("message").ends_with("({deal}), so close that deal first")
+    }
+  })
+}
+
+test "a deputy can be passed the deal if they'd own the account without it" with scenarios {
+  with_server(() => {
+    (boss, _) = open_office()
+    acme = add_company(boss, "Acme", "DE")
+    deal = open_deal(boss, acme).text_at("id")
+    has_next_deal = each(true, false)
+    if has_next_deal {
+      _ = pass_deal(boss, open_deal(boss, acme).text_at("id"), "cy")
+    }
+
+    _ = cover_acme(boss)
+    if not has_next_deal { _ = boss.put("/territories", plan_json("cy", "bo")) }
+    expect owner_of(boss, acme) == "ann"
+    expect pass_deal(boss, deal, "cy").status() == 200 and owner_of(boss, acme) == "cy"
   })
 }
 

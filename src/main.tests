@@ -138,6 +138,26 @@ test "of a deputy's cover and a deal for them at once, only one succeeds" with s
   })
 }
 
+test "of a deputy's cover and a pass to them at once, only one succeeds" with scenarios {
+  with_server(() => {
+    (boss, sam) = open_office()
+    _ = put_rep(boss, "ann", deputy: "cy")
+    _ = add_absence(sam, "ann", "03-01T00:00", "04-01T00:00")
+    acme = add_company(boss, "Acme", "DE")
+    deal = open_deal(boss, acme).text_at("id")
+    replies = simulate(only: [], () => tasks.map_index(2, i => {
+      if i == 0 {
+        book_at(sam, prospect("Acme", "DE"), "cy", "03-02T10:00")
+      } else {
+        scenes.pass_deal(boss, deal, "cy")
+      }
+    }))
+
+    outcome = "{replies[0].text_at("host_role")} {replies[1].status()} {scenes.owner_of(sam, acme)}"
+    expect outcome == "deputy 409 ann" or outcome == "owner 200 cy"
+  })
+}
+
 fn book_once(user: TestClient) -> Reply {
   book_at(user.with_header("idempotency-key", "k"), prospect("Zeta", "FR"), "bo", "03-03T10:00")
 }
