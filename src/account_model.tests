@@ -25,7 +25,7 @@ pub data Territory { rep: Person, places: List<Place>, least: Scale?, most: Scal
 
 pub data Plan { territories: List<Territory>, fallback: Person } where territories.size <= 3
 pub data Company { id: Text, place: Place, scale: Scale, parent: Firm? = none }
-pub data Deal { id: Text, firm: Firm, rep: Person, opened_in_step: Int }
+pub data Deal { id: Text, firm: Firm, rep: Person, given_in_step: Int }
 
 pub data Accounts {
   plan: Plan,

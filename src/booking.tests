@@ -5,7 +5,8 @@ import ./account_model { Accounts, Company, Deal, Firm, Person, Place, Plan, Sca
 import ./meeting_model { Diary, Promise, Period, Schedule }
 import ./samples { at }
 import ./scenes {
-  add_company, close_deal, open_deal, open_office, prospect, put_rep, time_at, with_server,
+  add_company, close_deal, open_deal, open_office, pass_deal, prospect, put_rep, time_at,
+  with_server,
 }
 
 type Pick = Int where 0 <= it <= 11
@@ -28,6 +29,7 @@ type Step =
   | set_domain(Firm, Bool)
   | rule(Firm, Firm, Bool)
   | open(Firm, Person)
+  | pass(Pick, Person)
   | close(Pick)
   | leave(Person, Span)
   | come_back(Pick)
@@ -51,6 +53,9 @@ fn Model.perform(edit self, step: Step) {
     :set_domain(firm, is_shared) => @set_domain(firm, if is_shared { "shared" } else { firm.name })
     :rule(one, other, is_withdrawn) => @rule(one, other, is_withdrawn)
     :open(firm, rep) => @open(firm, rep)
+    :pass(pick, rep) => if not @accounts.deals.is_empty() {
+      @pass(pick % @accounts.deals.size, rep)
+    }
     :close(pick) => if not @accounts.deals.is_empty() {
       var next = copy @accounts
       deal = next.deals.remove(pick % next.deals.size)
@@ -205,8 +210,21 @@ fn Model.open(edit self, firm: Firm, rep: Person) {
 
   var next = copy @accounts
   id = if reply.status() == 201 { reply.text_at("id") } else { "refused" }
-  next.deals.push(Deal { id, firm, rep, opened_in_step: @step_count })
+  next.deals.push(Deal { id, firm, rep, given_in_step: @step_count })
   @change_accounts(firm, next, reply, 201)
+}
+
+fn Model.pass(edit self, index: Int, rep: Person) {
+  deal = @accounts.deals[index]
+  reply = pass_deal(@boss, deal.id, rep.name)
+  if rep == deal.rep {
+    expect reply.status() == 200
+    return
+  }
+
+  var next = copy @accounts
+  next.deals[index] = Deal { ..deal, rep, given_in_step: @step_count }
+  @change_accounts(deal.firm, next, reply, 200)
 }
 
 // Expects the reply to a change that would lead to `next`, which only a takeover may stop.
@@ -220,7 +238,7 @@ fn Model.change_accounts(edit self, firm: Firm, next: Accounts, reply: Reply, st
       winning = next.deals.first_where(it => next.head(it.firm) == next.head(meeting.firm))
       words.has(meeting.host.name)
         and words.has(meeting.firm.name)
-        and named == @accounts.deals.filter(it => it == winning)
+        and named == @accounts.deals.filter(it => it.id == winning?.id)
     })
 
     return
@@ -322,7 +340,14 @@ fn person_at(reply: Reply, path: Str) -> Person {
   Person.from_name(reply.text_at(path)) else panic("that's a person")
 }
 
+data ListedDeal is Json { id: Text, rep: Text, closed_at: Moment? }
+
 fn Model.compare(self) {
+  deals = json.try_decode<List<ListedDeal>>(@boss.get("/deals?limit=200").json_at("items"))
+    else panic("those are deals")
+  expect deals.filter(it => it.closed_at is none)
+    == @accounts.deals.map(it => ListedDeal { id: it.id, rep: it.rep.name, closed_at: none })
+
   all = listed(@boss)
   expect all.map(it => it.id) == @diary.meetings.map(it => it.id)
   for index, saved in all {
@@ -348,13 +373,8 @@ const first_plan = Plan {
   fallback: :cy,
 }
 
-type History = List<Step> where it.size <= 40
-
-test "in any history, meetings keep their times and have their rightful owners" (
-  history: History,
-  away_at_first: Person?,
-) with scenarios {
-  set_time_limit(5m)
+// Takes the `first` steps, books a meeting with each firm, and then takes the `rest`.
+fn run_history(first: [Step], rest: [Step]) {
   with_server(() => {
     (boss, _) = open_office()
     var companies = List<Company>()
@@ -374,11 +394,44 @@ test "in any history, meetings keep their times and have their rightful owners" 
 
     for rep in Person.all { model.perform(:work(rep, :office)) }
     model.perform(:redraw(first_plan))
-    if away_at_first is some(rep) { model.perform(:leave(rep, :fortnight)) }
+    for step in first { model.perform(step) }
     for firm in Firm.all { model.perform(:book(firm, 2, :day)) }
-    for step in history {
+    for step in rest {
       model.perform(step)
       model.compare()
     }
   })
+}
+
+type History = List<Step> where it.size <= 40
+
+test "in any history, meetings keep their times and have their rightful owners" (
+  history: History,
+  away_at_first: Person?,
+) with scenarios {
+  set_time_limit(5m)
+  run_history(if away_at_first is some(rep) { [:leave(rep, :fortnight)] } else { [] }, history)
+}
+
+type DealStep = Step
+  where it is :open(_, _) | :pass(_, _) | :close(_) | :adopt(_, _) | :book(_, _, _)
+
+type DealHistory = List<DealStep> where it.size <= 20
+
+// The histories above seldom pass a deal that's older than a cover, so these begin with several.
+test "in any history of deals, no deputy wins a customer whom they covered" (
+  history: DealHistory,
+  next_in_line: Person,
+) with scenarios {
+  set_time_limit(5m)
+  first: List<Step> = [
+    :adopt(:dune, :acme),
+    :open(:acme, :ann),
+    :open(:dune, :ann),
+    :open(:brio, :ann),
+    :open(:cask, :bo),
+    :pass(1, next_in_line),
+    :leave(:ann, :fortnight),
+  ]
+  run_history(first, history)
 }

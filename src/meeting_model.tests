@@ -83,10 +83,10 @@ pub fn Diary.status(self, meeting: Promise) -> Text {
   }
 }
 
-// Returns the covered meetings whose hosts would gain the firm, thanks to deals opened since.
+// Returns the covered meetings whose hosts would gain the firm, thanks to deals they got since.
 pub fn Diary.taken_over(self, before: Accounts, after: Accounts) -> List<Promise> {
   @meetings.filter((Promise { firm, host, booked_in_step, is_cover, is_canceled, .. }) => {
-    fair = after.deals.filter(it => it.rep != host or it.opened_in_step < booked_in_step)
+    fair = after.deals.filter(it => it.rep != host or it.given_in_step < booked_in_step)
     is_cover
       and not is_canceled
       and after.owner(firm) == host
