@@ -51,8 +51,8 @@ api POST /territories/preview '{"territories": [], "fallback": "bo"}'
 returns to `PUT /territories`. A handover skips the meetings that look past, and they keep their old
 owner until you do.
 
-**Back up the data before upgrading from a build without domains,** since that build refuses data that this
-one has written.
+**Back up the data before upgrading from a build that can't pass deals,** since that build refuses data that
+this one has written.
 
 ## The API
 Bodies are JSON, and `?` marks an optional field. Times are RFC 3339, and a location is an ISO 3166
@@ -164,7 +164,8 @@ The proofs trust the libraries for the store and for time zones, and are about c
 - Unless it's rescheduled, a meeting stays with its host or passes to its owner. If it has a new owner
   who doesn't host it, it's marked until its owner does, or it's rescheduled.
 - No representative, company or deal is removed, and a deal only ever changes while it's open: by closing,
-  or by passing to another representative.
+  or by passing to another representative, which keeps its company, title and `opened_at`.
+- Passing a deal changes no other deal, no company and no territory.
 
 **Proved of the functions that decide.** What the routes pass to them, and show of their answers, is
 only tested.
@@ -183,6 +184,7 @@ only tested.
 - A deputy doesn't acquire a company that they covered by a deal that was opened for them, or passed to
   them, afterward.
 - The upcoming meetings that the change could affect have their rightful owner and rule.
+- Passing a deal changes no other family's meetings.
 - Nobody hosts two meetings at once, and past and canceled meetings don't change.
 - No company is given a name or an alias that another has.
 - Only managers change representatives, territories, deals, rulings or existing companies.
@@ -195,6 +197,7 @@ are compared with a plain search of generated companies, deals and rulings.
 
 **Only tested:** the rest, including sign-in, matching company names, a domain's form, lookalikes, rivals
 and their owners, the list of clashes, `like`, a preview's fingerprint, the refusal of other query
-parameters, what a refusal says and that it changes nothing. The tests include races and crashes. On the
-built server, they hand over 10,000 meetings, mark them all by a change of hours, run the longest searches
-for a free time, and find the one rival among 10,000 lookalikes (100,000 in slow/).
+parameters, what a refusal says and that it changes nothing, and that passing a deal to the person who has
+it changes nothing. The tests include races and crashes. On the built server, they hand over 10,000
+meetings, mark them all by a change of hours, run the longest searches for a free time, and find the one
+rival among 10,000 lookalikes (100,000 in slow/).

@@ -140,6 +140,26 @@ pub State is saved_state.Stored {
 
     tx.guard_rule("a pass is recorded as later than every booking so far", are_passes_in_order)
 
+    are_passes_alone = after.deals.all_changes(before.deals, (id, was, now) => {
+      not is_rep_changed(was, now)
+        or (are_companies_unchanged
+          and after.plans.all_changes(before.plans, (_, _, _) => false)
+          and after.deals.all_changes(before.deals, (changed, _, _) => changed == id))
+    })
+
+    kept_passes_alone =
+      tx.keeps_rule("passing a deal changes no other deal, company or territory", are_passes_alone)
+    proved require kept_passes_alone
+
+    are_passes_confined = after.deals.all_changes(before.deals, (_, was, now) => {
+      deal = now else return true
+      if not is_rep_changed(was, now) { return true }
+      members = Set.of(companies.family_of(after.companies, deal.company).members)
+      after.meetings.all_old_rows(before.meetings, it => members.has(it.company))
+    })
+
+    tx.guard_rule("passing a deal changes no other family's meetings", are_passes_confined)
+
     are_names_unshared = after.companies.all_changes(before.companies, (id, _, _) => {
       not companies.takes_used_name(before.companies, after.companies, id)
     })

@@ -272,6 +272,31 @@ test "a pass is recorded as later than every booking so far" {
   expect broken_rule(state => pass(edit state, "d1", "di", pass_id: none)) == rule
 }
 
+test "passing a deal changes no other deal, and no other family's owner or meetings" {
+  var before = office()
+  before.deals.put("d2", deal_with("zeta"))
+  for other_edit in ["none", "deal", "plan", "company", "meeting"] {
+    broken = broken_rule_from(before, state => {
+      pass(edit state, "d1", "di")
+      match other_edit {
+        "deal" => pass(edit state, "d2", "di")
+        "plan" => state.plans.put(2, plan_for("ann"))
+        "company" => _ = state.companies.update("acme", it => { it.employees = 1 })
+        "meeting" => edit_meeting(edit state, it => {
+          it = Meeting { ..it, ownership: Ownership { owner: "di", rule: :fallback }, host: "di" }
+        })
+        else => {}
+      }
+    })
+
+    expect broken == match other_edit {
+      "none" => ""
+      "meeting" => "passing a deal changes no other family's meetings"
+      else => "passing a deal changes no other deal, company or territory"
+    }
+  }
+}
+
 test "no company is given another's name" {
   rule = "no company is given another's name"
   twin = Company { name: "Ac-Me", location: "FR", employees: 9 }

@@ -1,6 +1,6 @@
 // Fills the built server with as many upcoming meetings as it allows, all of the greatest length
-// and with branches of one family. Then it hands them all over by a link, a plan and a deal, checks
-// that they outlast a kill, and takes away their host's hours.
+// and with branches of one family. Then it hands them all over by a link, a plan, a deal and
+// its passing, checks that they outlast a kill, and takes away their host's hours.
 import exec
 import json { Json }
 import settings
@@ -126,8 +126,10 @@ pub fn run(branch_count: Int) {
   shown = preview(api, "bo")
   check_hosted(shown.move, "bo", starts)
   _ = api.request("/territories?fingerprint={shown.fingerprint}", sending("PUT", plan_for("bo")))
-  deal = json.object().put("company", head).put("title", "Renewal").put("rep", "cy")
-  _ = api.post_json<Saved>("/deals", deal.finish())
+  deal = json.object().put("company", head).put("title", "Renewal").put("rep", "ann")
+  deal_id = api.post_json<Saved>("/deals", deal.finish()).id
+  check_hosted(preview(api, "bo").stay, "ann", starts)
+  _ = api.post_json<Saved>("/deals/{deal_id}/pass", `{"rep":"cy"}`)
 
   _ = exec.stop(server, :kill, 0s)
   server = start()
