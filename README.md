@@ -152,48 +152,50 @@ The proofs trust the libraries for the store and for time zones, and are about c
 **Proved for every route**, and checked on every change too:
 - No meeting is removed or changes its length. Its time changes only with a new record of the old time
   and who changed it, and earlier records are never erased or rewritten.
-- A change to the territories, a deal or an existing company books no meeting, and changes nothing of
-  one but its owner, rule and host. So no booking, a deputy's included, changes a territory, a
-  deal or an existing company.
+- Changing the territories, a deal or an existing company can change a meeting's owner, rule and host,
+  but never its time or anything else about it.
+- No booking, a deputy's included, changes a territory, a deal or an existing company.
 - A change to a representative, such as new hours, changes no meeting, territory, deal or existing
   company.
-- Nor does making or withdrawing a ruling. An edit of a company's domains alone changes no meeting.
-- A booking of a new company without a parent is saved only if its `unrelated_to` has every rival that
-  was found for it in that same change. Finding them is only tested. No meeting's `unrelated_to` ever
-  changes.
+- Nor does making or withdrawing a ruling.
+- An edit of a company's domains alone changes no meeting.
+- No booking skips the check for rivals that's listed below, and no meeting's `unrelated_to` ever changes.
 - Unless it's rescheduled, a meeting stays with its host or passes to its owner. If it has a new owner
-  who doesn't host it, it's marked until its owner does, or it's rescheduled.
+  who doesn't host it, it's marked as needing rescheduling until its owner does, or it's rescheduled.
 - No representative, company or deal is removed, and a deal only ever changes while it's open: by closing,
   or by passing to another representative, which keeps its company, title and `opened_at`.
 - Passing a deal changes no other deal, no company and no territory.
 
-**Proved of the functions that decide.** What the routes pass to them, and show of their answers, is
-only tested.
+**Proved of the functions that decide.** What other code passes to them, and does with their answers, is
+only tested. In searches, offers and bookings, "free" means free in a calendar that's loaded from the saved
+hours, absences and meetings, and that loading is only tested too.
 
 | Proved | Where that stops, and tests take over |
 |-|-|
 | A company's whole family and all of its open deals are found, a territory covers just its locations and sizes, and the owner and rule are those in the table at the top | That the plan is the latest, and that a handover asks for the right owner of each meeting |
-| A search of a calendar gives the earliest times in 366 days that are within working hours and clear of absences and meetings, and skips none | Loading the calendar from the saved hours, absences and meetings |
+| A search of a calendar gives the earliest times in 366 days that are within working hours and clear of absences and meetings, and skips none | Loading the calendar |
 | An offer has only its host's free times, and starts with the earliest. It's the deputy's just when the owner can't meet within their `max_wait_days` and the deputy can meet sooner | That it goes on to list all that the search found |
 | A booking or a rescheduling has the chosen time and host and the rightful owner. The host is free, and is the owner or a deputy who may cover then. Any such choice passes the check of host and time | That nothing else refuses a valid booking |
-| A handover gives a meeting to its new owner just when they were found to be free, and an upcoming meeting that's marked has the status `needs_rescheduling` | Finding out who's free, when meetings compete for a time |
+| When an account changes hands, its new owner takes over a meeting if they were found to be free. If not, the meeting is marked, and has the status `needs_rescheduling` while it's upcoming | Finding out whether the new owner is free, even for a single meeting |
 | Any other upcoming meeting is `booked` if its host's saved hours cover all of it and none of their absences touches it, and otherwise `needs_rescheduling` | Looking up the host's time zone, and that lists, filters and reports go by that status |
-| A territory change, or an edit of a company, does to each meeting just what its reported `before` and `after` say, and changes no other | That every upcoming meeting (for a company, of its old and new families) is reported, in the right one of the three lists, and that a preview gives the same report |
+| A territory change, or an edit of a company, does to each meeting just what its reported `before` and `after` say, and changes no other | That every upcoming meeting (for a company, of its old and new families) is reported, in the right list of `stay`, `move` and `needs_rescheduling`, and that a preview gives the same report |
 
 **Checked on every change**, which isn't saved otherwise, but not proved:
 - A deputy doesn't acquire a company that they covered by a deal that was opened for them, or passed to
-  them, afterward.
+  them, afterward. A meeting stops counting as their cover once it's canceled or its owner hosts it.
 - The upcoming meetings that the change could affect have their rightful owner and rule.
+- A new company without a parent is booked only if `unrelated_to` has every rival that an offer would list.
 - Passing a deal changes no other family's meetings.
 - Nobody hosts two meetings at once, and past and canceled meetings don't change.
 - No company is given a name or an alias that another has.
 - Only managers change representatives, territories, deals, rulings or existing companies.
 
-The first two checks share code with the routes, so generated histories also compare the server with a
-plain model that shares none. The same histories compare each preview with what then happened to the
-meetings, and generated calendars compare offers and bookings with a plain search. Which meetings pass
-on, when they compete for a time, is compared with a search of every outcome. Lookalikes and rivals
-are compared with a plain search of generated companies, deals and rulings.
+The first three checks share code with the routes, so a mistake there could pass them. For the first two,
+generated histories also compare the server with a plain model that shares none. The same histories
+compare each preview with what then happened to the meetings, and generated calendars compare offers and
+bookings with a plain search. Which meetings pass on, when they compete for a time, is compared with a
+search of every outcome. Lookalikes and rivals are compared with a plain search of generated companies,
+deals and rulings.
 
 **Only tested:** the rest, including sign-in, matching company names, a domain's form, lookalikes, rivals
 and their owners, the list of clashes, `like`, a preview's fingerprint, the refusal of other query
