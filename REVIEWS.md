@@ -37,3 +37,52 @@ Ann has DE, Bo has FR, and Cy is Ann's deputy. None of these breaks a written ru
   of 12,900 locations it took 9.7 s, against that route's 10 s of CPU. A family of 99,000: each call took under 1 s.
 - A second server on the same data is refused, and so is a journal that's cut short after a clean stop. One
   that's cut short after a kill opens without the missing writes, and the store only logs its torn last line.
+
+## 2027-01-08, a second look at the same code (b3fc89e)
+One more small bug. No wrong owner, altered time, double booking or panic was found.
+
+### Bug: a large plan can't be saved again as it's returned
+- **Input:** `PUT /territories` with 900 territories, from `{"name":"Territory 0","rep":"ann","locations":["US-0"]}`
+  up to 899, and the fallback `di`. That's 53,813 bytes, and gets 200. Then send what `GET /territories` returns
+  to `PUT /territories`.
+- **Right answer:** 200 with a report. README.md tells the operator to do just that after a fast clock, and
+  NOTES.md relies on it to mend the meetings that kept their old owner.
+- **What it did:** `GET` returned 70,013 bytes, and the `PUT` got 413 `too_large`, as did a preview. It starts at
+  843 such territories. Nothing is lost, and the body that was first sent still fits.
+
+### For the owner to decide
+Ann has DE and Bo has FR. None of these breaks a written rule.
+1. **Should clashes go by a whole family's names?** Zenith is a branch of Acme (DE), and Lumen of "Acme France"
+   (FR). An offer for Acme lists Acme France as a rival. But Zenith was booked with Ann and Lumen with Bo for the
+   same hour, with no rival on either offer and no clash. That's the harm in SPEC.md, through a gap in NOTES.md.
+2. **Should a known name with another country and another domain be questioned?** Delta (DE, delta.de) is on
+   record. Delta (FR, delta-air.fr) was offered and booked as that company, with Ann, and what was entered is
+   kept nowhere. The only sign is the offer's `company`. "C# Experts" is also taken for "C++ Experts".
+3. **Should a removed user's name be kept?** A forgotten password is mended by removing the user and adding them
+   again, under a new id. Their reschedulings then name an id that no route can turn into a name, though
+   README.md says that the record of who changed a time is never erased.
+4. **How does an admin lose access?** Starting with a new `ADMIN_NAME` adds a second admin, who gets 403 on
+   removing the first. The first can't remove themselves either. So an admin who leaves without handing over
+   their password keeps every right.
+5. **Should a common first word make rivals?** Thirty customers named "University of …", with three owners, were
+   all clashes, and it took 300 rulings to clear the list. A real clash would be hard to see among them.
+6. **Should a renamed company keep its old name as an alias?** Facebook (DE) was booked with Ann, and renamed Meta.
+   "Facebook France" was then booked with Bo, without a domain, and there was no rival or clash.
+
+### What was tried, on the built server
+- Upgrading data from the first finished build and from the one before passing, each after a kill. All of it was
+  kept, searches and the rule on deputies worked on it, and the old builds then refused it.
+- Lookalikes, rivals and clashes against a separate model, in 25 random sets of 200 companies with aliases,
+  domains, deals, links and up to 2,000 rulings. They all agreed.
+- Offers in 598 time zones against Python's, across clock changes in 2027 and 2036. 585 agreed. The rest are in
+  Canada, Cuba, Morocco and Western Sahara. The server's zone data is newer (2026f against 2025b), which is the
+  likely reason, but that couldn't be confirmed here.
+- The quotas of companies, representatives, upcoming meetings and reschedulings. Among 100,000 companies, listing
+  10,000 clashes took 0.5 s. Handing over 10,000 meetings with 50 reschedulings each took 2.7 s, and a kill
+  during it left none of it done.
+- Meetings that start between a preview and its use, or between two pages. Odd spellings of `?fingerprint=`. A
+  company's fingerprint is accepted again once another edit is undone, which does no harm.
+- One `Idempotency-Key` from 8 callers at once, from two users, on another body and after a kill. A repeated
+  `POST /password` gets 401 and not its first reply, which belongs with the bug in the review above.
+- A journal that can't grow gave 507, and kept just the accepted bookings. With the data folder swapped for a copy
+  while in use, one write got 201 and went to the old folder, and later ones got 503. A link to the folder works.
