@@ -1,11 +1,7 @@
 # Notes
 
 ## Open questions
-- **May a deal be passed to a deputy who covered that customer?** It's taken that rule 3 forbids it, even
-  if the deal is older than the covered meeting. So for that rule alone, a passed deal counts as opened when
-  it was last passed. A pass that would win a deputy the company is refused, and so is a later closing or
-  change of parent that would let the passed deal win it. The alternative is to treat a pass as a manager's
-  gift, like a territory, which would make it an exception to rule 3.
+None.
 
 ## Rules that must always hold
 1. Every meeting has exactly one owner, and names the rule that chose that person.
@@ -95,6 +91,8 @@
   deputy's deal first. A manager can still give them the territory, or merge the customer with a
   family that's theirs by territory or by a deal that's older than the meeting. And once a covered
   branch is split off, the deputy may have a deal with the rest of its old family.
+- Nor can a deputy win a customer that they covered by a deal that's passed to them afterward, even if the
+  deal is older than the covered meeting. For rule 3 alone, a passed deal counts as opened when it was last passed.
 - If a new owner can't make the promised time, the meeting keeps its time and the person who was to
   attend, and is marked as needing rescheduling until someone agrees a new time with the customer.
 - A new branch is recognized by the `parent` that the assistant gives. Similar names are suggested,
@@ -110,3 +108,5 @@
 - A write that's repeated with the same `Idempotency-Key` gets its first reply. That may say `booked`
   though the host's hours or absences have changed since, which rule 9 doesn't cover.
 - A new name or alias gives the family's waiting meetings another try, which rule 13 doesn't cover.
+- On the questions in REVIEWS.md's two reviews of 2027-01-08, the behavior that they describe stays, except
+  for dots in names, the clashes of a family's top company, and removing an admin.
