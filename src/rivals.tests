@@ -203,3 +203,40 @@ test "a covered account is still its owner's, so a deputy's own lookalike is a r
     expect ids_at(offered, "rivals") == [japan]
   })
 }
+
+test "Salesforce is a rival of Salesforce.com, and Salesforcecom is that company" with scenarios {
+  with_server(() => {
+    (_, sam) = open_larger_office()
+    dotted = book_at(sam, prospect("Salesforce.com", "DE"), "ann", "03-02T10:00").text_at("company")
+    bare = prospect("Salesforce", "FR")
+    offered = ask(sam, bare)
+    expect offered.text_at("ownership.owner") == "bo"
+    for list in ["lookalikes", "rivals"] { expect ids_at(offered, list) == [dotted] }
+
+    refused = book_at(sam, bare, "bo", "03-02T10:00")
+    expect refused.status() == 409 and refused.text_at("error") == "possible_relative"
+    expect ids_at(sam.get("/companies?like=Salesforce"), "items") == [dotted]
+    expect book_at(sam, bare, "bo", "03-02T10:00", [dotted]).status() == 201
+    expect scenes.clashes(sam)
+      == ["Salesforce.com (ann): Salesforce (bo)", "Salesforce (bo): Salesforce.com (ann)"]
+
+    joined = ask(sam, prospect("Salesforcecom", "FR"))
+    expect joined.text_at("company_id") == dotted and joined.text_at("ownership.owner") == "ann"
+  })
+}
+
+test "a dot separates the words of saved names and aliases, but not initials" with scenarios {
+  with_server(() => {
+    (boss, sam) = open_larger_office()
+    ids = ["Amazon.com, Inc.", "Booking France", "E.ON", "Zeta"].map(
+      name => add_company(boss, name, "DE")
+    )
+    expect boss.patch("/companies/{ids[3]}", `{"aliases":["Hotels.com"]}`).status() == 200
+    scenarios.start([])
+    for index, name in ["Amazon France", "Booking.com", "EON Italia", "Hotels Paris"] {
+      expect ids_at(ask(sam, prospect(name, "FR")), "lookalikes") == [ids[index]]
+    }
+
+    expect ids_at(ask(sam, prospect("E Corp", "FR")), "lookalikes").is_empty()
+  })
+}
