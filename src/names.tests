@@ -1,3 +1,5 @@
+import random
+
 // Returns every character in a Unicode category, such as P for punctuation.
 fn all_of(category: Str) -> List<Char> {
   var found = List<Char>()
@@ -51,4 +53,53 @@ test "every name has a first word" (name: Name) { expect brand(name) == beginnin
 
 test "so has one that's only control characters and a dot" {
   for char in all_of("Cc") { expect beginnings(".{char}").size == 1 }
+}
+
+test "no punctuation or space but an apostrophe hides a name's first word" {
+  for char in all_of("P") + all_of("Z") {
+    if unicode.nfkc("{char}") is "'" | "’" | "‘" { continue }
+    expect (char, brand("Acme{char}com")) == (char, "acme")
+  }
+}
+
+// Letters and digits as they may be typed. Each counts as one, whatever comes with it.
+const letters: List<Text> = [
+  "a",
+  "Z",
+  "7",
+  "é",
+  "x\u{303}",
+  "ß",
+  "İ",
+  "Ａ",
+  "ト",
+  "टा",
+  "한",
+  "b\u{ad}",
+  "\u{200b}c",
+]
+
+test "a dot is a hyphen between two letters or digits on each side, and otherwise nothing" (
+  seed: Int,
+) {
+  var rng = random.new(seed), dotted = "", meant = "", undotted = ""
+  sizes = List.filled_by(2 + rng.below(5), _ => rng.below(4))
+  for index, size in sizes {
+    if index > 0 {
+      gap = [".", ".", "．", " ", "'"][rng.below(5)]
+      is_dot = gap is "." | "．"
+      dotted.add(gap)
+      undotted.add(if is_dot { "" } else { gap })
+      meant.add(if not is_dot { gap } else if min(sizes[index - 1], size) >= 2 { "-" } else { "" })
+    }
+
+    run = List.filled_by(size, _ => letters[rng.below(letters.size)]).join("")
+    dotted.add(run)
+    meant.add(run)
+    undotted.add(run)
+  }
+
+  // A name that's all punctuation keeps it, so each of these gets a last word.
+  expect (dotted, words_after_the("{dotted} Ltd")) == (dotted, words_after_the("{meant} Ltd"))
+  expect key("{dotted} Ltd") == key("{undotted} Ltd")
 }
