@@ -32,6 +32,8 @@ None.
   else the older.
 - Lookalikes and a search's first word skip a leading "The". Since they ignore accents, they skip "Thé"
   too.
+- In counting the letters beside a dot, a mark is part of its letter, and invisible characters are skipped.
+  The first word of www.acme.com is "www".
 - For a company that's on record, the saved location, size and domains count, and not those entered.
   A malformed `domain` is refused all the same.
 - A domain loses every leading `www.`, however many it has. `domains` and `unrelated_to` keep their

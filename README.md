@@ -125,6 +125,12 @@ two or more labels of ASCII letters, digits and hyphens, joined by dots, in at m
 request gets 400. gmail.com, outlook.com, hotmail.com and yahoo.com can be saved, but never match. Nor
 does eu.acme.com match acme.com.
 
+In lookalikes and in `like`, spaces, hyphens and most other punctuation separate the **words** of a name or
+an alias. A dot does so only if it has at least two letters or digits directly on each side. So Salesforce
+finds Salesforce.com, but E.ON is one word. A name without spaces, such as トヨタ自動車九州, is one word too, so
+トヨタ自動車 doesn't find it. Words don't decide which names mean the same company: Salesforcecom is
+Salesforce.com.
+
 **Accents** are ignored in lookalikes and in `like`, but still tell companies apart. So Nestle is a new
 company, with Nestlé suggested. An accent is a mark that Unicode can split from a Latin letter, and
 nothing else is guessed at: o doesn't find ø, and Mueller doesn't find Müller.

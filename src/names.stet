@@ -6,11 +6,12 @@ pub type Name = Text
 
 // Returns a name's words in lower case, without punctuation. A name that's all punctuation keeps
 // it, as one word.
-fn words(name: Str) -> List<Text> {
+fn words(name: Str, splits_at_dots: Bool) -> List<Text> {
   // Normalizing would turn these signs into letters, and split a word at this apostrophe.
-  plain = name.replace("™", " ").replace("℠", " ").replace("´", "'")
+  var plain = unicode.nfkc(name.replace("™", " ").replace("℠", " ").replace("´", "'"))
+  if splits_at_dots and plain.contains(".") { plain = with_hyphens_for_dots(plain) }
   var spaced = ""
-  for char in unicode.name_key(unicode.nfkc(plain)).chars {
+  for char in unicode.name_key(plain).chars {
     if char is '.' | '\'' | '’' | '‘' | '`' | 'ʼ' or unicode.is_default_ignorable(char) { continue }
     is_loose_accent =
       (spaced.is_empty() or spaced.ends_with(" ")) and unicode.category(char) is :nonspacing_mark
@@ -22,9 +23,37 @@ fn words(name: Str) -> List<Text> {
   spaced.words().map(word => Text(word))
 }
 
+// A dot with two letters or digits on each side separates words, as in Salesforce.com. Any other
+// dot, as in E.ON, stays for `words` to drop.
+fn with_hyphens_for_dots(name: Str) -> Text {
+  parts = name.split('.').list()
+  var text = Text(parts[0])
+  for index in 1..parts.size {
+    (left, right) = (counted_chars(parts[index - 1]), counted_chars(parts[index]))
+    around = left.last_items(2) + right.first_items(2)
+    text.add(if around.count(char => is_letter_or_digit(char)) == 4 { "-" } else { "." })
+    text.add(parts[index])
+  }
+
+  text
+}
+
+// Leaves out what can't be seen, and marks, which are part of their letter.
+fn counted_chars(text: Str) -> List<Char> {
+  text.char_list().filter(char => {
+    is_mark = unicode.category(char) is :nonspacing_mark | :spacing_mark | :enclosing_mark
+    not is_mark and not unicode.is_default_ignorable(char)
+  })
+}
+
+// Unicode counts this apostrophe as a letter.
+fn is_letter_or_digit(char: Char) -> Bool {
+  (unicode.is_letter(char) and char != 'ʼ') or unicode.is_digit(char)
+}
+
 // Returns the form in which company names are compared. Spaces don't count, since Wal-Mart is
 // written as both Wal Mart and Walmart.
-pub fn key(name: Str) -> Text { words(name).join("") }
+pub fn key(name: Str) -> Text { words(name, splits_at_dots: false).join("") }
 
 // Drops the marks on Latin letters. Those of other scripts stay, since they can be whole vowels.
 fn without_accents(word: Str) -> Text {
@@ -44,7 +73,7 @@ fn without_accents(word: Str) -> Text {
 pub fn search_key(name: Str) -> Text { without_accents(key(name)) }
 
 pub fn words_after_the(name: Str) -> List<Text> {
-  all = words(name).map(word => without_accents(word))
+  all = words(name, splits_at_dots: true).map(word => without_accents(word))
   if all.size > 1 and all[0] == "the" { copy all[1..] } else { all }
 }
 

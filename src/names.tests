@@ -55,10 +55,10 @@ test "so has one that's only control characters and a dot" {
   for char in all_of("Cc") { expect beginnings(".{char}").size == 1 }
 }
 
-test "no punctuation or space but an apostrophe hides a name's first word" {
+test "no punctuation or space but an apostrophe or an ellipsis hides a name's first word" {
   for char in all_of("P") + all_of("Z") {
-    if unicode.nfkc("{char}") is "'" | "’" | "‘" { continue }
-    expect (char, brand("Acme{char}com")) == (char, "acme")
+    joins = unicode.nfkc("{char}") is "'" | "’" | "‘" | ".." | "..."
+    expect (char, brand("Acme{char}com")) == (char, if joins { "acmecom" } else { "acme" })
   }
 }
 
