@@ -133,3 +133,24 @@ test "a company lists its own rulings, which can be repeated and never prevent a
     expect sam.get("/companies/{ids[3]}").json_at("unrelated") == "[]"
   })
 }
+
+test "a family's top company is a clash while any of its branches has a meeting" with scenarios {
+  with_server(() => {
+    (boss, sam) = open_larger_office()
+    (acme, france) = (add_company(boss, "Acme", "DE"), add_company(boss, "Acme France", "FR"))
+    (zenith, lumen) =
+      (add_company(boss, "Zenith", "DE", acme), add_company(boss, "Lumen", "FR", france))
+    expect clashes(sam).is_empty()
+
+    expect book_at(sam, prospect("Zenith", "DE"), "ann", "03-02T10:00").status() == 201
+    booked = book_at(sam, prospect("Lumen", "FR"), "bo", "03-02T10:00")
+    both: List<Text> = ["Acme (ann): Acme France (bo)", "Acme France (bo): Acme (ann)"]
+    expect booked.status() == 201 and clashes(sam) == both
+    expect book_at(sam, prospect("Acme", "DE"), "ann", "03-02T11:00").status() == 201
+    expect clashes(sam) == both
+
+    _ = sam.post("/meetings/{booked.text_at("id")}/cancel", "")
+    expect clashes(sam) == both[..1]
+    expect boss.put(ruling(zenith, lumen), "").status() == 204 and clashes(sam).is_empty()
+  })
+}
