@@ -1,4 +1,4 @@
-// A plain model of lookalikes and rivals, written from README.md. It has to share no code with the
+// A plain model of lookalikes, rivals and clashes, written from README.md. It has to share no code with the
 // server, whose own check of a booking uses the code that listed the rivals.
 import random
 
@@ -99,4 +99,11 @@ pub fn Market.rivals(self, firm: Int) -> List<Int> {
   }
 
   found.first_items(10)
+}
+
+// `booked` has the firm of each upcoming meeting.
+pub fn Market.clashes(self, booked: [Int]) -> List<Int> {
+  List.filled_by(@firms.size, firm => firm)
+    .filter(firm => booked.any(it => it == firm or @head(it) == firm))
+    .filter(firm => not @rivals(firm).is_empty())
 }

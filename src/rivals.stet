@@ -2,6 +2,7 @@
 // customer. Rivals aren't stored, so that they follow every change to companies and their owners.
 import error
 import json { Json }
+import server/store
 import ./companies
 import ./meetings { Meeting }
 import ./names { Name }
@@ -37,6 +38,20 @@ pub fn refuse_unanswered(before: State, after: State, meeting: Meeting) {
     `this may be a relative of "{name}" ({id}), which {owner} owns, so give that id as the parent or in unrelated_to`,
     [("name", rival.name), ("id", rival.id), ("owner", rival.owner)],
   )
+}
+
+pub data Clash is Json { id: Text, name: Name, owner: Text, rivals: List<Rival> }
+
+// Returns a page of the companies that have a rival and an upcoming meeting, oldest first.
+pub fn clashes(state: State, now: Moment, cursor: Str, limit: Size) -> store.Page<Clash> {
+  booked = meetings.companies_to_meet(state.meetings, now)
+  var finder = Finder(state)
+  state.companies.all().page<Clash>(cursor, limit, (id, company) => {
+    if not booked.has(id) { return none }
+    found = finder.rivals_of(state, id)
+    if found.is_empty() { return none }
+    Clash { id, name: company.name, owner: finder.owner_of(state, id), rivals: found }
+  })
 }
 
 // A company and its owner. Relatives have the same number as their `family`.
@@ -102,17 +117,15 @@ fn Group.first_rivals(self, own: Member, unrelated: Set<Int>) -> List<Text> {
 }
 
 // Finds the rivals of many companies in one State, and reads each family and likeness only once.
-pub type Finder { directory: Directory, groups: Map<Likeness, Group> = Map() }
+type Finder { directory: Directory, groups: Map<Likeness, Group> = Map() }
 
-pub fn Finder.new(state: State) -> Finder {
+fn Finder.new(state: State) -> Finder {
   Finder { directory: Directory { atlas: state.plan().map(plan => Atlas(plan)) } }
 }
 
-pub fn Finder.owner_of(edit self, state: State, id: Str) -> Text {
-  @directory.member(state, id).owner
-}
+fn Finder.owner_of(edit self, state: State, id: Str) -> Text { @directory.member(state, id).owner }
 
-pub fn Finder.rivals_of(edit self, state: State, id: Str) -> List<Rival> {
+fn Finder.rivals_of(edit self, state: State, id: Str) -> List<Rival> {
   own = @directory.member(state, id)
   company = companies.stored(state.companies, id)
   ranked = prospects.in_lookalike_order(company, likeness => @first_with(state, likeness, own))

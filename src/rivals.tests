@@ -4,7 +4,9 @@ import server/scenarios
 import ./companies { Company }
 import ./deals { Deal }
 import ./domains { Domain }
+import ./ownership { Ownership }
 import ./rival_model { Market }
+import ./samples { at, slot_at }
 import ./scenes {
   add_company, ask, book_at, ids_at, open_larger_office, prospect, reschedule_to, set_domains,
   with_server,
@@ -59,6 +61,40 @@ test "lookalikes and rivals are a plain search's, whatever a finder has read bef
     expect finder.rivals_of(state, id_of(firm)) == expected
     expect of_company(state, id_of(firm)) == expected
   }
+}
+
+test "clashes are a plain search's, whichever companies have meetings" (seed: Int) {
+  set_time_limit(2m)
+  var rng = random.new(seed)
+  size = 1 + rng.below(30)
+  market = rival_model.draw_market(edit rng, size)
+  var state = stored(market), booked = List<Int>()
+  for index in 0..rng.below(10) {
+    (firm, is_past, is_canceled) = (rng.below(size), rng.below(4) == 0, rng.below(4) == 0)
+    if not is_past and not is_canceled { booked.push(firm) }
+    state.meetings.put(id_of(index), Meeting {
+      company: id_of(firm),
+      contact: "Kim",
+      slot: slot_at("03-0{if is_past { 1 } else { 3 }}T1{index}:00"),
+      ownership: Ownership { owner: market.owner(firm), rule: :fallback },
+      host: market.owner(firm),
+      host_role: :owner,
+      booked_by: "sam",
+      canceled_by: if is_canceled { "sam" } else { none },
+    })
+  }
+
+  var listed = List<Clash>(), cursor = ""
+  loop {
+    page = clashes(state, at("03-02T09:00"), cursor, 1 + rng.below(5))
+    listed.extend(page.items)
+    cursor = page.next else break
+  }
+
+  expect listed.map(it => (it.id, it.owner, it.rivals.map(rival => rival.id)))
+    == market.clashes(booked).map(firm => {
+      (id_of(firm), market.owner(firm), market.rivals(firm).map(it => id_of(it)))
+    })
 }
 
 test "a rival may lie beyond the ten lookalikes, and those with a domain come first"

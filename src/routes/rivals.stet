@@ -1,12 +1,9 @@
 // The routes for customers that may have two owners.
 import error
-import json { Json }
 import server/http { Request, Response, SignedIn, Staff }
 import server/verbs { Verbs }
 import ../companies
-import ../meetings
-import ../names { Name }
-import ../rivals { Rival }
+import ../rivals { Clash }
 import ../rulings { Ruling }
 import ../state { State, database }
 import ./limits
@@ -18,20 +15,9 @@ pub fn add_routes(edit router: http.Router<Text>) {
   router.write("DELETE /companies/:id/unrelated/:other", withdraw)
 }
 
-data Clash is Json { id: Text, name: Name, owner: Text, rivals: List<Rival> }
-
 fn list_clashes(_: SignedIn<Text>, request: Request, wanted: Paging) -> Listing<Clash> {
   now = Clock.now()
-  database.read(request, state => {
-    booked = meetings.companies_to_meet(state.meetings, now)
-    var finder = rivals.Finder(state)
-    listing(state.companies.all().page<Clash>(wanted.cursor, wanted.limit, (id, company) => {
-      if not booked.has(id) { return none }
-      found = finder.rivals_of(state, id)
-      if found.is_empty() { return none }
-      Clash { id, name: company.name, owner: finder.owner_of(state, id), rivals: found }
-    }))
-  })
+  database.read(request, state => listing(rivals.clashes(state, now, wanted.cursor, wanted.limit)))
 }
 
 fn rule_unrelated(caller: Staff<Text>, request: Request, id: Str, other: Str) -> Response {

@@ -1,3 +1,4 @@
+import json
 import server/scenarios
 import ../scenes {
   add_company, book_at, clashes, ids_at, open_larger_office, prospect, with_server,
