@@ -18,7 +18,7 @@ None.
 11. A refused request changes nothing.
 12. A booking never adds a new customer past a listed rival unless the meeting records that answer,
     even when two are booked at once.
-13. A likeness, a domain or a ruling never by itself changes an owner or a meeting.
+13. A likeness, a clash, a domain or a ruling never by itself changes an owner or a meeting.
 14. A company's preview changes nothing, and shows just what the edit would do.
 15. Passing a deal never alters a time promised to a customer.
 16. Passing a deal changes no other deal, and no other family's owner or meetings.

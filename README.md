@@ -110,9 +110,10 @@ otherwise valid booking of a new company without a parent gets 409 `possible_rel
 every id that `rivals` would list at that moment. The message gives the first missing one's name, id and
 owner. Other bookings, and reschedulings, are never refused for this.
 
-A **clash** is a company that has an upcoming meeting and a rival. `GET /clashes` lists them as they are
-now, oldest company first, each with `id`, `name`, `owner` and `rivals`. A booking's `unrelated_to` doesn't
-clear one. A manager does that, by a ruling or a link.
+A **clash** is a company that has an upcoming meeting and a rival. For a family's top company, a meeting
+with any company in the family counts. Any other company still needs a meeting of its own. `GET /clashes`
+lists each once, as they are now, oldest company first, with `id`, `name`, `owner` and `rivals`. A booking's
+`unrelated_to` doesn't clear one. A manager does that, by a ruling or a link.
 
 Two families are ruled unrelated for as long as a **ruling** names a member of each. The order of its two
 ids doesn't matter, and making or withdrawing it returns 204, even if there's nothing to change. An unknown
@@ -200,8 +201,8 @@ The first three checks share code with the routes, so a mistake there could pass
 generated histories also compare the server with a plain model that shares none. The same histories
 compare each preview with what then happened to the meetings, and generated calendars compare offers and
 bookings with a plain search. Which meetings pass on, when they compete for a time, is compared with a
-search of every outcome. Lookalikes and rivals are compared with a plain search of generated companies,
-deals and rulings.
+search of every outcome. Lookalikes, rivals and clashes are compared with a plain search of generated
+companies, deals, rulings and meetings.
 
 **Only tested:** the rest, including sign-in, matching company names, a domain's form, lookalikes, rivals
 and their owners, the list of clashes, `like`, a preview's fingerprint, the refusal of other query

@@ -119,6 +119,23 @@ pub fn head_of(companies: Companies, id: Str) -> Text {
   line[line.size - 1]
 }
 
+// Returns the heads of these companies' families. It reads each ancestor once, however many share
+// it.
+pub fn heads_of(companies: Companies, ids: Set<Text>) -> Set<Text> {
+  var heads = Set<Text>(), seen = Set<Text>()
+  for id in ids {
+    var ancestor = id
+    while seen.add(ancestor) {
+      match stored(companies, ancestor).parent {
+        some(parent) => ancestor = parent
+        none => _ = heads.add(ancestor)
+      }
+    }
+  }
+
+  heads
+}
+
 // `members` includes the head, which is the one company in the family that has no parent.
 pub data Family { head: Text, members: List<Text> }
 

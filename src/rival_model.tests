@@ -1,5 +1,5 @@
-// A plain model of lookalikes, rivals and clashes, written from README.md. It has to share no code with the
-// server, whose own check of a booking uses the code that listed the rivals.
+// A plain model of lookalikes, rivals and clashes, written from README.md. It has to share no code
+// with the server, whose own check of a booking uses the code that listed the rivals.
 import random
 
 // A name is its words. A firm is known by its position, so an older one has a lower number.
@@ -103,7 +103,8 @@ pub fn Market.rivals(self, firm: Int) -> List<Int> {
 
 // `booked` has the firm of each upcoming meeting.
 pub fn Market.clashes(self, booked: [Int]) -> List<Int> {
-  List.filled_by(@firms.size, firm => firm)
+  List
+    .filled_by(@firms.size, firm => firm)
     .filter(firm => booked.any(it => it == firm or @head(it) == firm))
     .filter(firm => not @rivals(firm).is_empty())
 }

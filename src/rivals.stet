@@ -42,12 +42,14 @@ pub fn refuse_unanswered(before: State, after: State, meeting: Meeting) {
 
 pub data Clash is Json { id: Text, name: Name, owner: Text, rivals: List<Rival> }
 
-// Returns a page of the companies that have a rival and an upcoming meeting, oldest first.
+// Returns a page of the companies that have a rival and an upcoming meeting, oldest first. For a
+// family's head, any relative's meeting counts.
 pub fn clashes(state: State, now: Moment, cursor: Str, limit: Size) -> store.Page<Clash> {
   booked = meetings.companies_to_meet(state.meetings, now)
+  heads = companies.heads_of(state.companies, booked)
   var finder = Finder(state)
   state.companies.all().page<Clash>(cursor, limit, (id, company) => {
-    if not booked.has(id) { return none }
+    if not booked.has(id) and not heads.has(id) { return none }
     found = finder.rivals_of(state, id)
     if found.is_empty() { return none }
     Clash { id, name: company.name, owner: finder.owner_of(state, id), rivals: found }
