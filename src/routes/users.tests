@@ -1,3 +1,5 @@
+import random
+import tasks
 import server/scenarios { TestClient, anonymous }
 import ../scenes { add_user, with_server }
 
@@ -65,5 +67,76 @@ test "a later admin removes an earlier one for good" with scenarios {
     start_with_admin("boss")
     expect boss.get("/reps").status() == 401 and try_password("boss").status() == 401
     expect roles(chief) == ["max manager", "chief admin"]
+  })
+}
+
+data User { name: Text, role: Role, id: Text, client: TestClient }
+
+fn signed_in(name: Str, role: Role) -> User {
+  User { name, role, id: id_of(name), client: scenes.log_in(name) }
+}
+
+test "a user removes just those of a lower role and earlier admins, whatever the clock did" (
+  seed: Int,
+) with scenarios {
+  set_time_limit(5m)
+  with_server(() => {
+    var rng = random.new(seed), users: List<User> = [signed_in("boss", :admin)]
+    for name in ["zoe", "abe", "mia", "kim", "lee"] {
+      role = [Role.admin, :admin, :manager, :assistant][rng.below(4)]
+      scenarios.move_clock(1h * (rng.below(3) - 1))
+      if role is :admin {
+        start_with_admin(name)
+      } else {
+        _ = add_user(users[0].client, name, role.name)
+      }
+
+      users.push(signed_in(name, role))
+    }
+
+    var removed = Set<Int>()
+    for _ in 0..20 {
+      (by, whom) = (rng.below(users.size), rng.below(users.size))
+      is_allowed = match (users[by].role, users[whom].role) {
+        (:admin, :admin) => whom < by
+        (:admin, _) | (:manager, :assistant) => true
+        else => false
+      }
+
+      expected = if removed.has(by) {
+        401
+      } else if removed.has(whom) and users[by].role is not :assistant {
+        404
+      } else if is_allowed {
+        204
+      } else {
+        403
+      }
+
+      expect users[by].client.delete("/users/{users[whom].id}").status() == expected
+      if expected == 204 { _ = removed.add(whom) }
+    }
+
+    start_with_admin("boss")
+    for index, user in users {
+      status = if removed.has(index) { 401 } else { 200 }
+      expect user.client.get("/reps").status() == status
+      expect try_password(user.name).status() == status
+    }
+
+    expect users.any(it => it.role is :admin and it.client.get("/users").status() == 200)
+  })
+}
+
+test "when admins all remove each other at once, the latest is left" with scenarios {
+  set_time_limit(5m)
+  with_server(() => {
+    for name in ["chief", "head"] { start_with_admin(name) }
+    admins = ["boss", "chief", "head"].map(name => signed_in(name, :admin))
+    statuses = simulate(only: [], () => tasks.map_index(9, index => {
+      admins[index / 3].client.delete("/users/{admins[index % 3].id}").status()
+    }))
+
+    expect statuses.count(it => it == 204) == 2 and roles(admins[2].client) == ["head admin"]
   })
 }
