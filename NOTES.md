@@ -22,11 +22,14 @@ None.
 14. A company's preview changes nothing, and shows just what the edit would do.
 15. Passing a deal never alters a time promised to a customer.
 16. Passing a deal changes no other deal, and no other family's owner or meetings.
+17. There's always an admin, and a removed one can do nothing.
 
 ## Other rules
 - One server is for one sales team, and every user sees all of its data. Representatives aren't users.
 - A manager sets a new user's first password, and can only remove users of a lower role. Someone who
-  forgets their password is removed and added again.
+  forgets their password is removed and added again. An admin who does is replaced, under a new name.
+- Admins whom a build added before they could be removed count as earlier than the rest. Among themselves,
+  they go by what the clock said when each was added.
 - Company names and aliases are compared without case, spaces or punctuation, and no company can be
   given another's. If saved data has two that match, the one that's spelled as entered is meant, or
   else the older.

@@ -47,12 +47,18 @@ api POST /meetings '{"prospect": '"$ACME"', "contact": "Kim Lee", "host": "ann",
 api POST /territories/preview '{"territories": [], "fallback": "bo"}'
 ```
 
+**To replace an admin,** start the service with a new `ADMIN_NAME` and `ADMIN_PASSWORD`, which adds another.
+The name can't be a user's, or one that an admin had before. The new admin finds the old one's id in
+`GET /users`, and sends `DELETE /users/:id`. That ends the old one's sign-ins for good, even if the service is
+started with their name again. An admin can remove any earlier admin, but not themselves or a later one, and
+a manager can't remove any. Users whom the old admin added stay, so check that list too.
+
 **After correcting a clock that was fast, save the territory plan again:** send what `GET /territories`
 returns to `PUT /territories`. A handover skips the meetings that look past, and they keep their old
 owner until you do.
 
-**Back up the data before upgrading from a build that can't pass deals,** since that build refuses data that
-this one has written.
+**Back up the data before upgrading from a build that can't pass deals or remove admins,** since that build
+may refuse data that this one has written.
 
 ## The API
 Bodies are JSON, and `?` marks an optional field. Times are RFC 3339, and a location is an ISO 3166

@@ -9,6 +9,7 @@ import server/config
 import server/http
 import server/members
 import server/saved_state
+import ./admins
 import ./roles { Role }
 import ./routes/absences
 import ./routes/companies
@@ -53,7 +54,14 @@ pub fn main() {
   // Check the settings first, since opening the data may upgrade it, and that can't be undone.
   http_config.validate(host)
   with saved_state.Store = database.open() {
-    members.add_admin_from_env("ADMIN_NAME", "ADMIN_PASSWORD", database, Role.admin.rank)
+    members.add_admin_from_env_with(
+      "ADMIN_NAME",
+      "ADMIN_PASSWORD",
+      database,
+      Role.admin.rank,
+      (draft, admin) => admins.record(edit draft.state.admins, admin.id),
+    )
+
     cores.each(config.core_count(port), _ => {
       http.serve(
         host,

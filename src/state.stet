@@ -1,6 +1,7 @@
 // The stored data, and the rules that every change to it has to pass.
 import server/saved_state { Tx }
 import server/store
+import ./admins
 import ./calendar { Absence }
 import ./companies { Companies, Family }
 import ./deals { Deal, Deals }
@@ -21,6 +22,7 @@ pub type State {
   pub deals: Deals = store.Table(),
   pub meetings: Meetings = store.Table(),
   pub rulings: Rulings = store.Table(),
+  pub admins: admins.Places = store.Table(),
 }
 
 pub State is store.Tables
@@ -36,8 +38,16 @@ pub State is saved_state.Stored {
   // This runs after every change, whichever route made it. If a rule is broken, nothing is saved.
   fn rules(before: State, after: State, edit tx: Tx) {
     // A new table won't compile until it's listed here.
-    State { reps: _, absences: _, companies: _, plans: _, deals: _, meetings: _, rulings: _ } =
-      after
+    State {
+      reps: _,
+      absences: _,
+      companies: _,
+      plans: _,
+      deals: _,
+      meetings: _,
+      rulings: _,
+      admins: _,
+    } = after
 
     are_owners_unchanged = after.plans.all_changes(before.plans, (_, _, _) => false)
       and after.deals.all_changes(before.deals, (_, _, _) => false)

@@ -5,6 +5,7 @@ import server/account
 import server/http { Anyone, Created, NoLimit, Reply, Request, Response, SignedIn, Staff }
 import server/members
 import server/verbs { Verbs }
+import ../admins
 import ../roles { Role }
 import ../state { database }
 import ./paging { Listing, Paging }
@@ -68,11 +69,19 @@ fn add(caller: Staff<Text>, request: Request, sent: NewUser) -> Response {
   })
 }
 
-// Staff can only remove someone of a lower role, so the admin always remains.
+// Staff remove someone of a lower role, and an admin also an earlier admin. So nobody can remove
+// the latest admin, and there always is one.
 fn remove(caller: Staff<Text>, request: Request, id: Str) -> Response {
-  database.write(request, caller, (_, tx) => {
-    _ = error.found(tx.members.get(id))
-    members.remove_account(edit tx, id, members.as_staff(caller), database)
+  database.write(request, caller, (state, tx) => {
+    leaver = error.found(tx.members.get(id))
+    remover = tx.members.get(tx.user_id) else panic("a change's caller is still a member")
+    permission = if admins.is_later(state.admins, remover, leaver) {
+      members.allowed_by_app()
+    } else {
+      members.as_staff(caller)
+    }
+
+    members.remove_account(edit tx, id, permission, database)
     http.empty(204)
   })
 }
