@@ -182,3 +182,79 @@ test "whatever fails, a territory change is all or nothing, and a retry books on
     expect retried.status() == 201 and sam.get("/meetings").int_at("items.size") == 2
   })
 }
+
+// Sends a write twice with one key, and notes what the repeat got. Returns the first reply.
+fn send_twice(
+  edit outcomes: Map<Text, Text>,
+  user: TestClient,
+  route: Str,
+  ids: [Text],
+  body: Str = "",
+) -> Reply {
+  (method, pattern) = route.cut(' ')
+  var path = "", used = 0
+  for part in (pattern else panic("a route has a path")).split('/').list()[1..] {
+    path.add("/{if part.starts_with(":") { ids[used][..] } else { part }}")
+    if part.starts_with(":") { used += 1 }
+  }
+
+  call = user.with_header("idempotency-key", "k{outcomes.size}").new_request(method, path, body)
+  first = call.send()
+  expect first.status() < 300
+  repeat = call.send()
+  is_same = repeat.status() == first.status() and repeat.body == first.body
+  outcomes[route] = if is_same { "first reply" } else { "{repeat.status()}" }
+  first
+}
+
+test "every write's repeat gets its first reply, except as README.md says" with scenarios {
+  with_server(() => {
+    (boss, sam) = open_office()
+    var got = Map<Text, Text>()
+    idle = `{"name":"Di","time_zone":"UTC","hours":[]}`
+    _ = send_twice(edit got, boss, "PUT /reps/:id", ["di"], idle)
+    away = `{"start":"2027-04-01T00:00:00Z","end":"2027-04-02T00:00:00Z"}`
+    absence = send_twice(edit got, sam, "POST /reps/:rep/absences", ["di"], away).text_at("id")
+    _ = send_twice(edit got, sam, "DELETE /reps/:rep/absences/:id", ["di", absence])
+
+    company = `{"name":"Acme","location":"DE","employees":9}`
+    acme = send_twice(edit got, boss, "POST /companies", [], company).text_at("id")
+    _ = send_twice(edit got, boss, "PATCH /companies/:id", [acme], `{"employees":10}`)
+    pair: List<Text> = [acme, add_company(boss, "Zeta", "FR")]
+    for method in ["PUT", "DELETE"] {
+      _ = send_twice(edit got, boss, "{method} /companies/:id/unrelated/:other", pair)
+    }
+
+    visit = json.object().put("prospect", prospect("Acme", "DE")).put("contact", "Kim")
+    booking = visit.put("host", "ann").put("start", at("03-02T10:00")).finish()
+    meeting = send_twice(edit got, sam, "POST /meetings", [], booking).text_at("id")
+    later = `{"host":"ann","start":"2027-03-02T11:00:00Z"}`
+    _ = send_twice(edit got, sam, "POST /meetings/:id/reschedule", [meeting], later)
+    _ = send_twice(edit got, boss, "PUT /territories", [], plan_json("bo", "bo"))
+    _ = send_twice(edit got, sam, "POST /meetings/:id/cancel", [meeting])
+
+    pilot = json.object().put("company", acme).put("title", "Pilot").finish()
+    deal = send_twice(edit got, boss, "POST /deals", [], pilot).text_at("id")
+    _ = send_twice(edit got, boss, "POST /deals/:id/pass", [deal], `{"rep":"cy"}`)
+    _ = send_twice(edit got, boss, "POST /deals/:id/close", [deal])
+
+    mia = `{"name":"mia","password":"mia password","role":"manager"}`
+    user = send_twice(edit got, boss, "POST /users", [], mia).text_at("id")
+    _ = send_twice(edit got, boss, "DELETE /users/:id", [user])
+    login = `{"name":"sam","password":"sam password"}`
+    _ = send_twice(edit got, scenarios.anonymous(), "POST /login", [], login)
+    change = `{"old_password":"sam password","new_password":"a better secret"}`
+    _ = send_twice(edit got, sam, "POST /password", [], change)
+    _ = send_twice(edit got, boss, "POST /logout", [])
+
+    expect got.entry_list().filter(it => it.value != "first reply").map(it => "{it.key} {it.value}")
+      == ["POST /users 409", "POST /login 200", "POST /password 401", "POST /logout 401"]
+
+    // A new route has to be tried above, unless it saves nothing.
+    writes = scenarios.served_routes().filter(((method, path)) => {
+      method != "GET" and path != "/offers" and not path.ends_with("/preview")
+    })
+
+    expect got.keys().sorted() == writes.map(((method, path)) => "{method} {path}").sorted()
+  })
+}
