@@ -23,6 +23,7 @@ None.
 15. Passing a deal never alters a time promised to a customer.
 16. Passing a deal changes no other deal, and no other family's owner or meetings.
 17. There's always an admin, and a removed one can do nothing.
+18. A repeated write is done only once.
 
 ## Other rules
 - One server is for one sales team, and every user sees all of its data. Representatives aren't users.
@@ -111,7 +112,13 @@ None.
   manager leaves.
 - Shifts aren't joined. A quarter-hour is working time only if one shift covers all of it.
 - A write that's repeated with the same `Idempotency-Key` gets its first reply. That may say `booked`
-  though the host's hours or absences have changed since, which rule 9 doesn't cover.
+  though the host's hours or absences have changed since, which rule 9 doesn't cover. The exceptions:
+  - `POST /users` gets 409 `already_done`. So does a write whose reply wasn't kept, because it was over 2,000
+    bytes while memory was half full, or over 1 MiB on an older build.
+  - `POST /password` and `POST /logout` get 401, as does any write whose token has ended. Sent with a new
+    token, the first gets 403 for its old password, and the second ends that token too.
+  - `POST /login` ignores the key, and gives a new token.
+  - A write that was refused, that's over a day old, or that another user sent is a new request.
 - A new name or alias gives the family's waiting meetings another try, which rule 13 doesn't cover.
 - On the questions in REVIEWS.md's two reviews of 2027-01-08, the behavior that they describe stays, except
   for dots in names, the clashes of a family's top company, and removing an admin.

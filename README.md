@@ -63,9 +63,20 @@ may refuse data that this one has written.
 ## The API
 Bodies are JSON, and `?` marks an optional field. Times are RFC 3339, and a location is an ISO 3166
 code such as `DE` or `US-CA`. A list takes `limit` and `cursor`, and returns `items` and the `next`
-cursor. An error is `{"error": code, "message": text}`. A write that's repeated within a day
-with the same `Idempotency-Key` header is done only once, and gets its first reply again, with any
-`status` as it was then.
+cursor. An error is `{"error": code, "message": text}`.
+
+A write that one user **repeats** within a day with the same `Idempotency-Key` header is done only once, and
+gets its first reply again, with any `status` as it was then. That holds after a restart too, and for a
+change of plan's whole report. Another request under a used key gets 409 `key_reused`. The exceptions are:
+
+| A repeat of | Gets |
+|-|-|
+| `POST /users` | 409 `already_done`, as does another `POST /users` under that key |
+| `POST /password` or `POST /logout` | 401, since the first ended its token. Sent with a new token, a change of password gets 403 `bad_password`, and a logout ends that token too |
+| `POST /login` | a new token, since it ignores the key |
+| Any write, with a token that has ended since | 401 |
+| A write that was refused | whatever it would get now, since nothing was saved |
+| A write whose reply wasn't kept | 409 `already_done`. A reply of over 2,000 bytes isn't kept while the server's memory is half full, and older builds kept none of over 1 MiB |
 
 | For anyone | Takes |
 |-|-|

@@ -69,7 +69,7 @@ pub fn new_meeting(
   }
 }
 
-// This keeps a change that rewrites every upcoming meeting within the store's 64 MiB.
+// This keeps every upcoming meeting within the 64 MiB that one change has for rewriting them.
 const max_reschedulings = 50
 
 // `others` has to be without this meeting, so that its new time may overlap its old one.

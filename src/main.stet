@@ -15,6 +15,7 @@ import ./routes/absences
 import ./routes/companies
 import ./routes/deals
 import ./routes/errors
+import ./routes/limits
 import ./routes/meetings
 import ./routes/offers
 import ./routes/reps
@@ -47,13 +48,15 @@ pub fn main() {
   port = settings.port("PORT") else 8080
   http_config = http.Config {
     max_body: 65_536,
+    max_kept_response: limits.max_report,
     staff_role: Role.manager.rank,
     logged_params: ["id"],
   }
 
   // Check the settings first, since opening the data may upgrade it, and that can't be undone.
   http_config.validate(host)
-  with saved_state.Store = database.open() {
+  store_options = saved_state.Options { max_change_bytes: limits.max_change }
+  with saved_state.Store = database.open(store_options) {
     members.add_admin_from_env_with(
       "ADMIN_NAME",
       "ADMIN_PASSWORD",
