@@ -1,4 +1,4 @@
-import server/scenarios
+import server/scenarios { TestClient }
 import ../scenes { add_company, book_at, open_office, owner_of, plan_json, prospect, with_server }
 
 test "a branch belongs to its head's territory" with scenarios {
@@ -133,5 +133,28 @@ test "a plan is applied only with no query, or with nothing but its own fingerpr
         }
       }
     }
+  })
+}
+
+fn plan_of(territories: [Text]) -> Text {
+  `{"territories":[ALL],"fallback":"di"}`.replace("ALL", territories.join(","))
+}
+
+fn expect_saved_as_returned(manager: TestClient) {
+  returned = manager.get("/territories").body
+  expect manager.post("/territories/preview", returned).status() == 200
+  expect manager.put("/territories", returned).status() == 200
+  expect manager.get("/territories").body == returned
+}
+
+test "a plan of 900 territories can be previewed and saved as it's returned" with scenarios {
+  with_server(() => {
+    (boss, _) = scenes.open_larger_office()
+    plan = plan_of(List.filled_by(900, index => {
+      `{"name":"Territory N","rep":"ann","locations":["US-N"]}`.replace("N", "{index}")
+    }))
+
+    expect boss.put("/territories", plan).status() == 200
+    expect_saved_as_returned(boss)
   })
 }
