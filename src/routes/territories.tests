@@ -1,3 +1,5 @@
+import json
+import random
 import server/scenarios { TestClient }
 import ../scenes { add_company, book_at, open_office, owner_of, plan_json, prospect, with_server }
 
@@ -156,5 +158,56 @@ test "a plan of 900 territories can be previewed and saved as it's returned" wit
 
     expect boss.put("/territories", plan).status() == 200
     expect_saved_as_returned(boss)
+  })
+}
+
+// Returns a territory in as few bytes as it can be written. It has each optional field that often.
+fn draw_territory(edit rng: random.Rng, index: Int, percent: Int) -> Text {
+  odd = if rng.below(100) < percent {
+    ["é", "\u{1}", "\"", "\u{2028}", "😀"][rng.below(5)]
+  } else {
+    ""
+  }
+
+  var territory = json.object().put("name", "{index.to_radix(36, 1)}{odd}").put("rep", "a")
+  if rng.below(100) < percent { territory = territory.put("locations", ["DE", "US-CA"]) }
+  if rng.below(100) < percent {
+    territory = territory.put("min_employees", 1 + rng.below(99))
+  }
+
+  if rng.below(100) < percent {
+    territory = territory.put("max_employees", 100 << rng.below(50))
+  }
+
+  territory.finish()
+}
+
+// Returns a plan that takes just this many bytes.
+fn draw_plan(seed: Int, percent: Int, size: Int) -> Text {
+  var rng = random.new(seed), territories = List<Text>(), used = 0
+  while used < size - 230 {
+    territories.push(draw_territory(edit rng, territories.size, percent))
+    used += territories[territories.size - 1].size + 1
+  }
+
+  plan = plan_of(territories + [`{"name":"_","rep":"a"}`])
+  plan.replace(`"_"`, "\"_{"_".repeat(size - plan.size)}\"")
+}
+
+test "any plan of 64 KiB can be saved again as it's returned, and no larger one is taken" (
+  seed: Int,
+) with scenarios {
+  set_time_limit(5m)
+  with_server(() => {
+    (boss, _) = scenes.open_larger_office()
+    _ = scenes.put_rep(boss, "a")
+    for percent in [0, 30, 100] {
+      expect boss.put("/territories", draw_plan(seed, percent, 65_536)).status() == 200
+      expect_saved_as_returned(boss)
+      larger = draw_plan(seed, percent, 65_537)
+      for reply in [boss.post("/territories/preview", larger), boss.put("/territories", larger)] {
+        expect reply.status() == 413 and reply.text_at("error") == "too_large"
+      }
+    }
   })
 }
