@@ -83,7 +83,8 @@ None.
   refused because the colleague covered the customer, choose another. Then take them out of the plan and
   out of anyone's `deputy`, and record an absence, which marks the meetings that they were to cover.
 - The quotas are 10,000 upcoming meetings, 100,000 companies, 5,000 representatives, 1,000 absences
-  for each, 50 reschedulings of a meeting, and 64 KiB for a request.
+  for each, 50 reschedulings of a meeting, and 64 KiB for a request. A plan has to fit in 64 KiB when it's
+  written without needless spaces or defaults, but the request that carries it may take 192 KiB.
 
 ### Decided by the owner
 - An open deal anywhere in the company's family wins, and the oldest if there are several. Otherwise

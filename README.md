@@ -55,7 +55,7 @@ a manager can't remove any. Users whom the old admin added stay, so check that l
 
 **After correcting a clock that was fast, save the territory plan again:** send what `GET /territories`
 returns to `PUT /territories`. A handover skips the meetings that look past, and they keep their old
-owner until you do.
+owner until you do. Any saved plan is accepted just as it's returned, and so is its preview.
 
 **Back up the data before upgrading from a build that can't pass deals or remove admins,** since that build
 may refuse data that this one has written.

@@ -47,7 +47,7 @@ pub fn main() {
   host = settings.host("HOST") else "127.0.0.1"
   port = settings.port("PORT") else 8080
   http_config = http.Config {
-    max_body: 65_536,
+    max_body: limits.max_request,
     max_kept_response: limits.max_report,
     staff_role: Role.manager.rank,
     logged_params: ["id"],

@@ -33,6 +33,13 @@ fn Territory.takes_size(self, employees: Employees) -> Bool {
 // The first territory that covers a company wins, and `fallback` gets those that none covers.
 pub data Plan is Json { territories: List<Territory>, fallback: RepId }
 
+// Returns the fewest bytes that this plan can be sent in, which is without the defaults.
+pub fn Plan.shortest_size(self) -> Int {
+  no_locations = @territories.count(it => it.locations.is_empty()) * `,"locations":[]`.size
+  no_minimums = @territories.count(it => it.min_employees == 0) * `,"min_employees":0`.size
+  json.encode(self).size - no_locations - no_minimums
+}
+
 // A plan with an index, for looking up thousands of companies. `by_area` has the positions of the
 // territories that list each location, and has those that cover them all under "".
 pub type Atlas { plan: Plan, by_area: Map<Text, List<Int>> }

@@ -10,7 +10,7 @@ import ./previews { Confirmation, Report }
 
 pub fn add_routes(edit router: http.Router<Text>) {
   router.read("GET /territories", show)
-  router.with(limits.for_handover, group => {
+  router.with(limits.for_plan, group => {
     // allow(mass-assignment): a manager sets the whole plan.
     group.write("PUT /territories", apply)
 
@@ -47,6 +47,10 @@ fn change(edit state: State, plan: Plan, now: Moment) -> Report {
 }
 
 fn check_plan(state: State, plan: Plan) {
+  if plan.shortest_size() > limits.max_request {
+    fail error.new(413, "the plan is too large", code: "too_large")
+  }
+
   _ = error.check_field("fallback", state.reps.get(plan.fallback), "must be a representative's id")
   var seen = Set<Text>()
   for index, territory in plan.territories {
