@@ -255,3 +255,24 @@ test "a booking that races a confirmed link is refused, or makes the preview out
     expect statuses == [201, 409] or statuses == [409, 200]
   })
 }
+
+fn post_company(manager: TestClient, name: Str, aliases: [Text] = []) -> Int {
+  company = json.object().put("name", name).put("aliases", copy aliases).put("location", "DE")
+  manager.post("/companies", company.put("employees", 9).finish()).status()
+}
+
+test "a company, an alias or a contact can't be invisible" with scenarios {
+  with_server(() => {
+    (boss, sam) = open_larger_office()
+    for name in ["\u{200b}", "\u{2060} \u{feff}"] { expect post_company(boss, name) == 400 }
+    expect post_company(boss, "Acme", ["\u{ad}"]) == 400
+    for (company, contact) in [("\u{200b}", "Kim"), ("Acme", "\u{200b}")] {
+      meeting = json.object().put("prospect", prospect(company, "DE")).put("contact", contact)
+      body = meeting.put("host", "ann").put("start", "2027-03-02T10:00:00Z").finish()
+      expect sam.post("/meetings", body).status() == 400
+    }
+
+    for list in ["/companies", "/meetings"] { expect sam.get(list).int_at("items.size") == 0 }
+    for name in ["+++", "Acme\u{200b}"] { expect post_company(boss, name) == 201 }
+  })
+}
