@@ -258,3 +258,47 @@ test "every write's repeat gets its first reply, except as README.md says" with 
     expect got.keys().sorted() == writes.map(((method, path)) => "{method} {path}").sorted()
   })
 }
+
+test "every route refuses an invisible name as it does a blank one" with scenarios {
+  with_server(() => {
+    (boss, _) = open_office()
+    acme = add_company(boss, "Acme", "DE")
+    place = `"location":"DE","employees":9`
+    slot = `"host":"ann","start":"2027-03-02T10:00:00Z"`
+    for (method, path, body) in [
+      ("PUT", "/reps/ann", `{"name":"NAME","time_zone":"UTC","hours":[]}`),
+      ("POST", "/companies", `{"name":"NAME",PLACE}`),
+      ("POST", "/companies", `{"name":"Zeta","aliases":["Z","NAME"],PLACE}`),
+      ("PATCH", "/companies/ACME", `{"name":"NAME","parent":"ACME"}`),
+      ("PATCH", "/companies/ACME", `{"aliases":["NAME"]}`),
+      ("POST", "/companies/ACME/preview", `{"name":"NAME"}`),
+      ("POST", "/companies/ACME/preview", `{"aliases":["NAME"]}`),
+      ("GET", "/companies?like=NAME", ""),
+      ("PUT", "/territories", `{"territories":[{"name":"NAME","rep":"bo"}],"fallback":"bo"}`),
+      (
+        "POST",
+        "/territories/preview",
+        `{"territories":[{"name":"NAME","rep":"bo"}],"fallback":"bo"}`,
+      ),
+      ("POST", "/deals", `{"company":"ACME","title":"NAME"}`),
+      ("POST", "/offers", `{"prospect":{"company":"NAME",PLACE}}`),
+      ("POST", "/meetings", `{"prospect":{"company":"NAME",PLACE},"contact":"Kim",SLOT}`),
+      ("POST", "/meetings", `{"prospect":{"company":"Zeta",PLACE},"contact":"NAME",SLOT}`),
+      ("POST", "/users", `{"name":"NAME","password":"a long secret","role":"manager"}`),
+    ] {
+      filled = body.replace("PLACE", place).replace("SLOT", slot).replace("ACME", acme)
+      refusals = [" ", "\u{200b}", "\u{3164}", "\u{fe0f}\u{a0}\u{e0041}"].map(name => {
+        target = path.replace("ACME", acme).replace("NAME", name.percent_encode())
+        reply = boss.call(method, target, filled.replace("NAME", name))
+        expect (path, body, reply.status()) == (path, body, 400)
+        if path == "/users" {
+          reply.body
+        } else {
+          "{reply.text_at("error")} {reply.text_at("field")}"
+        }
+      })
+
+      expect refusals == List.filled(4, refusals[0])
+    }
+  })
+}

@@ -4,6 +4,12 @@ import unicode
 pub type Name = Text
   where it.size <= 200 and not unicode.trim(it).is_empty(), "must have 1 to 200 bytes"
 
+// A `Name` needn't be visible, since older builds saved some that aren't. `State.rules` lets no
+// more arise.
+pub fn is_visible(name: Str) -> Bool {
+  name.char_list().any(char => not char.is_space() and not unicode.is_default_ignorable(char))
+}
+
 // Returns a name's words in lower case, without punctuation. A name that's all punctuation keeps
 // it, as one word.
 fn words(name: Str, splits_at_dots: Bool) -> List<Text> {

@@ -2,8 +2,12 @@ import random
 
 // Returns every character in a Unicode category, such as P for punctuation.
 fn all_of(category: Str) -> List<Char> {
+  all_in(unicode.category_ranges(category) else panic("that's a category"))
+}
+
+fn all_in(ranges: [Int]) -> List<Char> {
   var found = List<Char>()
-  for range in (unicode.category_ranges(category) else panic("that's a category")).chunks(2) {
+  for range in ranges.chunks(2) {
     for code in range[0]..=range[1] { found.push(Char.of(u32(code)) else panic("that's a Char")) }
   }
 
@@ -102,4 +106,12 @@ test "a dot is a hyphen between two letters or digits on each side, and otherwis
   // A name that's all punctuation keeps it, so each of these gets a last word.
   expect (dotted, words_after_the("{dotted} Ltd")) == (dotted, words_after_the("{meant} Ltd"))
   expect key("{dotted} Ltd") == key("{undotted} Ltd")
+}
+
+test "a name is visible just when it has more than spaces and default ignorables" {
+  ranges = unicode.property_ranges("Default_Ignorable_Code_Point") else panic("that's a property")
+  for char in all_in(ranges) + all_of("Z") + "\t\n\u{85}".char_list() {
+    expect not is_visible("{char}") and not is_visible("\u{200b}{char} ")
+    expect is_visible("{char}+") and is_visible("東{char}")
+  }
 }

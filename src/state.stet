@@ -7,18 +7,19 @@ import ./companies { Companies, Family }
 import ./deals { Deal, Deals }
 import ./deputies
 import ./meetings { Meeting, Meetings, Rescheduling }
+import ./names
 import ./ownership
 import ./reps { Rep }
 import ./rivals
 import ./roles { Role }
 import ./rulings { Rulings }
-import ./territories { Plan }
+import ./territories { Plan, Plans }
 
 pub type State {
   pub reps: store.Table<Text, Rep> = store.Table.new(max_rows: 5_000),
   pub absences: store.Table<(Text, Text), Absence> = store.Table(),  // by representative and id
   pub companies: Companies = store.Table.new(max_rows: 100_000),
-  pub plans: store.Table<Int, Plan> = store.Table(),  // by version, from 1
+  pub plans: Plans = store.Table(),  // by version, from 1
   pub deals: Deals = store.Table(),
   pub meetings: Meetings = store.Table(),
   pub rulings: Rulings = store.Table(),
@@ -176,6 +177,8 @@ pub State is saved_state.Stored {
 
     tx.guard_rule("no company is given another's name", are_names_unshared)
 
+    tx.guard_rule("nothing is given an invisible name", are_new_names_visible(before, after))
+
     is_history_kept = after.meetings.all_old_rows(before.meetings, it => it.is_upcoming(tx.now))
     tx.guard_rule("a past or canceled meeting never changes", is_history_kept)
 
@@ -222,6 +225,21 @@ fn is_passed_on(earlier: Deal, deal: Deal) -> Bool {
   earlier.closed_at is none
     and deal.rep != earlier.rep
     and deal == Deal { ..earlier, rep: deal.rep, pass_id: deal.pass_id }
+}
+
+fn are_new_names_visible(before: State, after: State) -> Bool {
+  after.reps.all_new_values(before.reps, it => it.name, it => names.is_visible(it))
+    and after.deals.all_new_values(before.deals, it => it.title, it => names.is_visible(it))
+    and after.meetings.all_new_values(before.meetings, it => it.contact, it => names.is_visible(it))
+    and after.companies.all_new_values(before.companies, it => it.name, it => names.is_visible(it))
+    and after.companies.all_changes(before.companies, (_, was, now) => {
+      company = now else return true
+      company.aliases.all(it => names.is_visible(it) or (was is some(had) and had.aliases.has(it)))
+    })
+    and after.plans.all_changes(before.plans, (_, _, now) => {
+      plan = now else return true
+      plan.find_new_invisible(before.plans) is none
+    })
 }
 
 fn are_rightfully_owned(state: State, ids: [Text], now: Moment) -> Bool {

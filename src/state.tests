@@ -6,6 +6,7 @@ import ./meetings { HostRole, Meeting }
 import ./ownership { Ownership }
 import ./samples { at, slot_at }
 import ./slots { Slot }
+import ./territories { Territory }
 
 const some_rep = Rep { name: "Di", time_zone: "UTC", hours: [] }
 
@@ -420,4 +421,32 @@ test "a deal that's older than a cover counts from when it was passed to the dep
 
   covered.deals.put("d3", deal_with("acme"))
   expect broken_rule_from(covered, now: now, state => pass(edit state, "d2", "cy")) == rule
+}
+
+fn give_name(edit state: State, field: Str, name: Str) {
+  match field {
+    "rep" => state.reps.put("di", Rep { ..some_rep, name })
+    "company" => _ = state.companies.update("zeta", it => { it.name = name })
+    "alias" => _ = state.companies.update("zeta", it => it.aliases.push(name))
+    "title" => state.deals.put("d2", Deal { ..deal_with("zeta"), title: name })
+    "contact" => edit_meeting(edit state, it => { it.contact = name })
+    else => {
+      territory = Territory { name, rep: "ann", locations: ["JP"] }
+      state.plans.put(state.plans.size() + 1, Plan { territories: [territory], fallback: "ann" })
+    }
+  }
+}
+
+test "nothing is given an invisible name, but it may keep one" {
+  rule = "nothing is given an invisible name"
+  field = each("rep", "company", "alias", "title", "contact", "territory")
+  expect broken_rule(:manager, state => give_name(edit state, field, "+\u{200b}")) == ""
+  expect broken_rule(:manager, state => give_name(edit state, field, "\u{200b}")) == rule
+
+  var older = office()
+  give_name(edit older, field, "\u{200b}")
+  expect broken_rule_from(older, state => give_name(edit state, field, "\u{200b}")) == ""
+  if field != "title" {  // No deal's title ever changes.
+    expect broken_rule_from(older, state => give_name(edit state, field, "\u{2060}")) == rule
+  }
 }

@@ -1,5 +1,6 @@
 // The territory plan, which gives every location and size a representative.
 import json { Json }
+import server/store
 import ./companies { Company, Employees }
 import ./locations { Location }
 import ./names { Name }
@@ -38,6 +39,19 @@ pub fn Plan.shortest_size(self) -> Int {
   no_locations = @territories.count(it => it.locations.is_empty()) * `,"locations":[]`.size
   no_minimums = @territories.count(it => it.min_employees == 0) * `,"min_employees":0`.size
   json.encode(self).size - no_locations - no_minimums
+}
+
+pub type Plans = store.Table<Int, Plan>
+
+// Returns the position of the first territory whose name is invisible, and in no saved plan.
+pub fn Plan.find_new_invisible(self, saved: Plans) -> Int? {
+  var unknown = Set.of(@territories.map(it => it.name).filter(it => not names.is_visible(it)))
+  for row in saved.all().reversed() {
+    if unknown.is_empty() { break }
+    for territory in row.value().territories { _ = unknown.swap_remove(territory.name) }
+  }
+
+  @territories.find_where(it => unknown.has(it.name))
 }
 
 // A plan with an index, for looking up thousands of companies. `by_area` has the positions of the
