@@ -34,6 +34,9 @@ None.
 - Company names and aliases are compared without case, spaces or punctuation, and no company can be
   given another's. If saved data has two that match, the one that's spelled as entered is meant, or
   else the older.
+- An invisible name that's already saved may be sent again: in an edit that keeps it, as a prospect or a `like`
+  that means that company, or for a territory if any saved plan had it. Otherwise an offer, a preview or a
+  `like` refuses one too.
 - Lookalikes and a search's first word skip a leading "The". Since they ignore accents, they skip "Thé"
   too.
 - In counting the letters beside a dot, a mark is part of its letter, and invisible characters are skipped.

@@ -113,6 +113,9 @@ change of plan's whole report. Another request under a used key gets 409 `key_re
 | `POST /users` | `name`, `password`, `role` (`assistant` or `manager`) |
 | `POST /deals/:id/close`, `GET /users`, `DELETE /users/:id` | |
 
+A name, an alias, a title or a contact gets 400 if it has only spaces and **invisible** characters, which are
+Unicode's default ignorables. One that an older build saved still works.
+
 A **prospect** has `company`, `location`, `employees`, `domain?` and `parent?`, which is a company's id. A
 new company is saved with its first booking. An offer lists up to ten `lookalikes`, which are companies
 in other families. Those with an identical domain come first, oldest first, and then those whose names
@@ -212,6 +215,7 @@ hours, absences and meetings, and that loading is only tested too.
 - Passing a deal changes no other family's meetings.
 - Nobody hosts two meetings at once, and past and canceled meetings don't change.
 - No company is given a name or an alias that another has.
+- Nothing is given a new name, alias, title or contact that's invisible.
 - Only managers change representatives, territories, deals, rulings or existing companies.
 
 The first three checks share code with the routes, so a mistake there could pass them. For the first two,

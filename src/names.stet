@@ -1,3 +1,4 @@
+import error
 import unicode
 
 // The name of a person, a company, a territory or a deal.
@@ -8,6 +9,14 @@ pub type Name = Text
 // more arise.
 pub fn is_visible(name: Str) -> Bool {
   name.char_list().any(char => not char.is_space() and not unicode.is_default_ignorable(char))
+}
+
+// For a field of a request that's always saved as something new.
+pub type NewName = Name where is_visible(it), "must have a visible character"
+
+// The same refusal, for a field that may repeat an invisible name that's already saved.
+pub fn refuse_invisible(field: Str, name: Name) {
+  _ = error.check_field(field, NewName.of(name), "must have a visible character")
 }
 
 // Returns a name's words in lower case, without punctuation. A name that's all punctuation keeps

@@ -29,6 +29,7 @@ pub fn find_or_add(edit state: State, prospect: Prospect, new_id: Str) -> Text {
   }
 
   id = companies.named(state.companies, name) else {
+    names.refuse_invisible("prospect.company", name)
     domains: Domains = if domain is some(given) { [given] } else { [] }
     state.companies.insert(new_id, Company { name, location, employees, parent, domains })
     return new_id

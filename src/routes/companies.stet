@@ -44,7 +44,13 @@ fn list(_: SignedIn<Text>, request: Request, search: Search) -> Listing<CompanyV
 
 // The store can't page through two indexes at once, so this cursor is the last id that was shown.
 // As in the other lists, anything else gets the first page.
-fn page_like(all: Companies, name: Str, cursor: Str, limit: PageSize) -> Listing<CompanyView> {
+fn page_like(
+  all: Companies,
+  name: names.Name,
+  cursor: Str,
+  limit: PageSize,
+) -> Listing<CompanyView> {
+  if companies.named(all, name) is none { names.refuse_invisible("like", name) }
   ids = companies.like(all, name, if all.has(cursor) { cursor } else { none }, limit + 1)
   Listing {
     items: ids.first_items(limit).map(id => view(id, companies.stored(all, id))),
@@ -157,6 +163,13 @@ fn revise(
 }
 
 fn save(edit state: State, id: Str, company: Company) {
+  was = state.companies.get(id)
+  if was?.name != company.name { names.refuse_invisible("name", company.name) }
+  for index, alias in company.aliases {
+    is_kept = was is some(had) and had.aliases.has(alias)
+    if not is_kept { names.refuse_invisible("aliases[{index}]", alias) }
+  }
+
   if company.parent is some(parent) {
     _ = error.check_field("parent", state.companies.get(parent), "must be a company's id")
     if companies.lineage(state.companies, parent).has(id) {

@@ -8,7 +8,7 @@ import ../companies
 import ../deals { Deal }
 import ../deputies
 import ../handover
-import ../names { Name }
+import ../names { NewName }
 import ../ownership
 import ../state { State, database }
 import ./limits
@@ -36,7 +36,7 @@ fn list(_: SignedIn<Text>, request: Request, wanted: Paging) -> Listing<DealView
   )
 }
 
-data NewDeal is Json { company: Text, title: Name, rep: Text? }
+data NewDeal is Json { company: Text, title: NewName, rep: Text? }
 
 fn open(caller: Staff<Text>, request: Request, new: NewDeal) -> Response {
   database.write(request, caller, (state, tx) => {

@@ -6,7 +6,7 @@ import server/http { Created, Reply, Request, Response, SignedIn }
 import server/verbs { Verbs }
 import ../booking { Choice }
 import ../meetings { Answer, Meeting, Status }
-import ../names { Name }
+import ../names { NewName }
 import ../offers { Offer, Wish }
 import ../ownership
 import ../prospects { Prospect }
@@ -61,7 +61,7 @@ fn show(_: SignedIn<Text>, id: Str) -> MeetingView {
 // The host is sent so that the customer never meets someone other than whom they were offered.
 data NewMeeting is Json {
   prospect: Prospect,
-  contact: Name,
+  contact: NewName,
   host: Text,
   start: Start,
   minutes: Minutes = slots.usual_minutes,

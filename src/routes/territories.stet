@@ -3,6 +3,7 @@ import error
 import server/http { Request, Response, SignedIn, Staff }
 import server/verbs { Verbs }
 import ../handover
+import ../names
 import ../state { State, database }
 import ../territories { Plan }
 import ./limits
@@ -49,6 +50,10 @@ fn change(edit state: State, plan: Plan, now: Moment) -> Report {
 fn check_plan(state: State, plan: Plan) {
   if plan.shortest_size() > limits.max_request {
     fail error.new(413, "the plan is too large", code: "too_large")
+  }
+
+  if plan.find_new_invisible(state.plans) is some(index) {
+    names.refuse_invisible("territories[{index}].name", plan.territories[index].name)
   }
 
   _ = error.check_field("fallback", state.reps.get(plan.fallback), "must be a representative's id")
