@@ -225,9 +225,10 @@ bookings with a plain search. Which meetings pass on, when they compete for a ti
 search of every outcome. Lookalikes, rivals and clashes are compared with a plain search of generated
 companies, deals, rulings and meetings.
 
-**Only tested:** the rest, including sign-in, matching company names, a domain's form, lookalikes, rivals
-and their owners, the list of clashes, `like`, a preview's fingerprint, the refusal of other query
-parameters, what a refusal says and that it changes nothing, and that passing a deal to the person who has
-it changes nothing. The tests include races and crashes. On the built server, they hand over 10,000
-meetings, mark them all by a change of hours, run the longest searches for a free time, and find the one
-rival among 10,000 lookalikes (100,000 in slow/).
+**Only tested:** the rest, including sign-in, who may remove a user and that an admin is always left, repeated
+writes, a plan's size, matching company names, a domain's form, lookalikes, rivals and their owners, the
+list of clashes, `like`, a preview's fingerprint, the refusal of other query parameters, what a refusal says
+and that it changes nothing, and that passing a deal to the person who has it changes nothing. The tests
+include races and crashes. On the built server, they hand over 10,000 meetings, mark them all by a change of
+hours, repeat the change of plan that has the largest report, run the longest searches for a free time,
+and find the one rival among 10,000 lookalikes (100,000 in slow/).
