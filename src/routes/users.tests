@@ -140,3 +140,38 @@ test "when admins all remove each other at once, the latest is left" with scenar
     expect statuses.count(it => it == 204) == 2 and roles(admins[2].client) == ["head admin"]
   })
 }
+
+test "an admin who's removed while their write is on its way changes nothing" with scenarios {
+  with_server(() => {
+    (boss, sam) = scenes.open_office()
+    start_with_admin("chief")
+    (chief, boss_id) = (scenes.log_in("chief"), id_of("boss"))
+
+    // A body this large is only read once its sender has been let in.
+    plan = scenes.plan_json("bo", "bo") + " ".repeat(70_000)
+    statuses = tasks.map_index(2, index => {
+      if index == 0 {
+        return boss.with_slow_body(2s).put("/territories", plan).status()
+      }
+
+      scenarios.wait(1s)
+      chief.delete("/users/{boss_id}").status()
+    })
+
+    expect statuses == [401, 204] and sam.get("/territories").body == scenes.plan_json("ann", "bo")
+  })
+}
+
+test "of two admins who remove each other at once, the later is left" with scenarios {
+  with_server(() => {
+    start_with_admin("chief")
+    both = ["boss", "chief"].map(name => signed_in(name, :admin))
+    statuses = simulate(only: [], () => tasks.map_index(2, index => {
+      both[index].client.delete("/users/{both[1 - index].id}").status()
+    }))
+
+    // Boss is refused either as the earlier admin or as one who's already gone.
+    expect statuses == [403, 204] or statuses == [401, 204]
+    expect roles(both[1].client) == ["chief admin"]
+  })
+}
