@@ -1,12 +1,10 @@
 // Books a deputy on the built server, for owners who have no free time all year, and as many shifts
 // and absences as are allowed. Those are the longest searches, and each has to fit in the CPU time
 // of one change.
-import exec
 import json
 import tasks
-import time
 import web
-import ./largest { Saved, sending }
+import ./harness { Saved, book, booking, prospect, put }
 
 fn daily(start: Str, end: Str) -> Text {
   days = `["mon","tue","wed","thu","fri","sat","sun"]`
@@ -19,7 +17,7 @@ fn rep_with(shifts: [Text], deputy: Str) -> Text {
 
 fn put_owner(api: web.Client, shifts: [Text]) {
   idle = List.filled(50 - shifts.size, daily("00:00", "00:01"))
-  _ = api.request("/reps/ann", sending("PUT", rep_with(idle + shifts, `"bo"`)))
+  put(api, "/reps/ann", rep_with(idle + shifts, `"bo"`))
 }
 
 fn add_absence(api: web.Client, start: Moment, length: Duration) {
@@ -28,21 +26,18 @@ fn add_absence(api: web.Client, start: Moment, length: Duration) {
 }
 
 fn book_deputy(api: web.Client, start: Moment, minutes: Int) {
-  prospect = json.object().put("company", "Acme").put("location", "DE").put("employees", 9)
-  meeting = json.object().object("prospect", prospect).put("contact", "Kim").put("host", "bo")
-  booked =
-    api.post_json<Saved>("/meetings", meeting.put("start", start).put("minutes", minutes).finish())
-  _ = api.post_json<Saved>("/meetings/{booked.id}/cancel", `{}`)
+  id = book(api, booking(prospect("Acme", "DE"), "bo", start).put("minutes", minutes))
+  _ = api.post_json<Saved>("/meetings/{id}/cancel", `{}`)
 }
 
 fn main() {
-  server = largest.start()
-  api = largest.log_in()
+  server = harness.start()
+  api = harness.log_in()
   always = [daily("00:00", "00:00")]
-  _ = api.request("/reps/bo", sending("PUT", rep_with(always, "null")))
+  put(api, "/reps/bo", rep_with(always, "null"))
   put_owner(api, always)
-  _ = api.request("/territories", sending("PUT", largest.plan_for("ann")))
-  start = time.date(Clock.now() + 48h).start_of_day()
+  put(api, "/territories", harness.plan_for("ann"))
+  start = harness.first_start()
   _ = tasks.map_index(
     999,
     max_tasks: 16,
@@ -62,5 +57,5 @@ fn main() {
     for minutes in [15, 240, 465, 480] { book_deputy(api, start, minutes) }
   }
 
-  if exec.stop(server, :term, 10s) is not :exited(0) { panic("the server didn't stop cleanly") }
+  harness.stop(server)
 }
