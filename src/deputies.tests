@@ -1,14 +1,13 @@
 import json
 import server/scenarios { TestClient }
 import ./scenes {
-  add_absence, add_company, book_at, close_deal, open_deal, open_office, owner_of, pass_deal,
-  plan_json, prospect, put_rep, set_parent, with_server,
+  add_company, book_at, close_deal, let_cy_cover, open_deal, open_larger_office, open_office,
+  owner_of, pass_deal, plan_json, prospect, set_parent, snapshot, with_server,
 }
 
 // Cy covers Ann's meeting with Acme, which is either still to come or over. Returns Acme's id.
 fn cover_acme(boss: TestClient) -> Text {
-  _ = put_rep(boss, "ann", deputy: "cy")
-  _ = add_absence(boss, "ann", "03-01T00:00", "04-01T00:00")
+  let_cy_cover(boss)
   acme = book_at(boss, prospect("Acme", "DE"), "cy", "03-01T10:00").text_at("company")
   scenarios.wait(each(1s, 2h))
   acme
@@ -92,13 +91,13 @@ test "a deal can't be passed to a deputy who would win the account, however old 
     scenarios.kill()
     scenarios.start([])
 
-    before = everything(boss)
+    before = snapshot(boss)
     refused = pass_deal(boss, deal, "cy")
     expect refused.status() == 409 and refused.text_at("error") == "deputy_cannot_own"
     expect refused.text_at("message")
       == "cy covered \"Acme\" as a deputy, and would win it by "
         + "the deal \"Pilot\" ({deal}), so pass that deal to someone else"
-    expect everything(boss) == before
+    expect snapshot(boss) == before
     expect pass_deal(boss, deal, "bo").status() == 200 and owner_of(boss, lyon) == "bo"
   })
 }
@@ -149,9 +148,7 @@ test "a deputy can be passed the deal if they'd own the account without it" with
 
 test "a refusal names the deputy, the company and the deal to close" with scenarios {
   with_server(() => {
-    (boss, _) = open_office()
-    _ = put_rep(boss, "di")
-    _ = boss.put("/territories", plan_json("ann", "bo").replace(`"cy"`, `"di"`))
+    (boss, _) = open_larger_office()
     acme = cover_acme(boss)
     opened = open_deal(boss, acme, "cy")
     expect opened.status() == 409 and opened.text_at("error") == "deputy_cannot_own"
@@ -172,10 +169,6 @@ test "a refusal names the deputy, the company and the deal to close" with scenar
 
 type Way = open_new | link_branch | link_parent | close_older | split_off_older
 
-fn everything(user: TestClient) -> List<Text> {
-  ["/companies", "/deals", "/meetings?from=2027-01-01T00:00:00Z"].map(path => user.get(path).body)
-}
-
 test "every refusal changes nothing, and names just the covered company and the winning deal"
     with scenarios {
   set_time_limit(5m)
@@ -184,8 +177,7 @@ test "every refusal changes nothing, and names just the covered company and the 
   (name, title) = ("Lyon{odd}", "Pilot{odd}")
   with_server(() => {
     (boss, _) = open_office()
-    _ = put_rep(boss, "ann", deputy: "cy")
-    _ = add_absence(boss, "ann", "03-01T00:00", "04-01T00:00")
+    let_cy_cover(boss)
     head = add_company(boss, "Acme", "DE")
     sister = add_company(boss, "Sister", "DE", parent: head)
     lyon = book_at(boss, prospect(name, "FR", head), "cy", "03-01T10:00").text_at("company")
@@ -198,7 +190,7 @@ test "every refusal changes nothing, and names just the covered company and the 
       else panic("two were opened")
     if is_held { expect set_parent(boss, other, head).status() == 200 }
 
-    before = everything(boss)
+    before = snapshot(boss)
     renaming = json.object().put("name", "Renamed").put("parent", other).finish()
     refused = match way {
       :open_new => open_deal(boss, sister, "cy", "Unsaved")
@@ -209,7 +201,7 @@ test "every refusal changes nothing, and names just the covered company and the 
     }
 
     expect refused.status() == 409 and refused.text_at("error") == "deputy_cannot_own"
-    expect everything(boss) == before
+    expect snapshot(boss) == before
     message = refused.text_at("message")
     expect message.contains("cy") and message.contains(name)
     for part in [deal, title] { expect message.contains(part) == (way != :open_new) }

@@ -1,7 +1,7 @@
 import server/scenarios
 import ./samples { at }
 import ./scenes {
-  add_absence, book_at, open_deal, open_office, plan_json, prospect, put_rep, reschedule_to,
+  add_absence, book_at, let_cy_cover, open_deal, open_office, plan_json, prospect, reschedule_to,
   set_parent, summary, time_at, with_server,
 }
 
@@ -37,8 +37,8 @@ test "swapping territories swaps simultaneous meetings, and leaves past ones alo
 test "a deputy's cover lasts as long as the owner does" with scenarios {
   with_server(() => {
     (boss, sam) = open_office()
-    _ = put_rep(boss, "ann", deputy: "cy")
-    for rep in ["ann", "bo"] { _ = add_absence(sam, rep, "03-01T00:00", "04-01T00:00") }
+    let_cy_cover(boss)
+    _ = add_absence(sam, "bo", "03-01T00:00", "04-01T00:00")
     covered = book_at(sam, prospect("Acme", "DE"), "cy", "03-02T10:00")
     id = covered.text_at("id")
 

@@ -6,8 +6,8 @@ import server/request_search
 import server/scenarios { Reply, TestClient }
 import ./samples { at }
 import ./scenes {
-  add_absence, add_company, add_user, ask, book_at, log_in, open_deal, open_office, plan_json,
-  prospect, put_rep, reschedule_to, set_parent, time_at, with_server,
+  add_absence, add_company, add_user, ask, book_at, booking_body, let_cy_cover, log_in, open_deal,
+  open_office, plan_json, prospect, put_rep, reschedule_to, set_parent, time_at, with_server,
 }
 
 // Everyone works for one sales team and shares its data, so a "customer" here is just a few users,
@@ -121,8 +121,7 @@ test "a booking that races a territory change is refused or handed over" with sc
 test "of a deputy's cover and a deal for them at once, only one succeeds" with scenarios {
   with_server(() => {
     (boss, sam) = open_office()
-    _ = put_rep(boss, "ann", deputy: "cy")
-    _ = add_absence(sam, "ann", "03-01T00:00", "04-01T00:00")
+    let_cy_cover(boss)
     acme = add_company(boss, "Acme", "DE")
     replies = simulate(only: [], () => tasks.map_index(2, i => {
       if i == 0 {
@@ -141,8 +140,7 @@ test "of a deputy's cover and a deal for them at once, only one succeeds" with s
 test "of a deputy's cover and a pass to them at once, only one succeeds" with scenarios {
   with_server(() => {
     (boss, sam) = open_office()
-    _ = put_rep(boss, "ann", deputy: "cy")
-    _ = add_absence(sam, "ann", "03-01T00:00", "04-01T00:00")
+    let_cy_cover(boss)
     acme = add_company(boss, "Acme", "DE")
     deal = open_deal(boss, acme).text_at("id")
     replies = simulate(only: [], () => tasks.map_index(2, i => {
@@ -225,8 +223,7 @@ test "every write's repeat gets its first reply, except as README.md says" with 
       _ = send_twice(edit got, boss, "{method} /companies/:id/unrelated/:other", pair)
     }
 
-    visit = json.object().put("prospect", prospect("Acme", "DE")).put("contact", "Kim")
-    booking = visit.put("host", "ann").put("start", at("03-02T10:00")).finish()
+    booking = booking_body(prospect("Acme", "DE"), "ann", "03-02T10:00").finish()
     meeting = send_twice(edit got, sam, "POST /meetings", [], booking).text_at("id")
     later = `{"host":"ann","start":"2027-03-02T11:00:00Z"}`
     _ = send_twice(edit got, sam, "POST /meetings/:id/reschedule", [meeting], later)

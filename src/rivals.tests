@@ -8,8 +8,8 @@ import ./ownership { Ownership }
 import ./rival_model { Market }
 import ./samples { at, slot_at }
 import ./scenes {
-  add_company, ask, book_at, ids_at, open_larger_office, prospect, reschedule_to, set_domains,
-  with_server,
+  add_company, ask, book_at, booking_body, ids_at, let_cy_cover, open_larger_office, prospect,
+  reschedule_to, set_domains, with_server,
 }
 import ./territories { Plan, Territory }
 
@@ -186,9 +186,8 @@ test "an answer is up to ten companies' ids, and nothing else" with scenarios {
   with_server(() => {
     (boss, sam) = open_larger_office()
     acme = add_company(boss, "Acme", "DE")
-    meeting =
-      json.object().put("prospect", prospect("Acme", "DE")).put("contact", "Kim").put("host", "ann")
-    body = meeting.put("start", "2027-03-02T10:00:00Z").put("unrelated_to", "IDS").finish()
+    meeting = booking_body(prospect("Acme", "DE"), "ann", "03-02T10:00")
+    body = meeting.put("unrelated_to", "IDS").finish()
     eleven = json.encode(List.filled(11, acme))
     for ids in [
       eleven[..],
@@ -229,7 +228,7 @@ test "a covered account is still its owner's, so a deputy's own lookalike is a r
     with scenarios {
   with_server(() => {
     (boss, sam) = open_larger_office()
-    _ = scenes.add_absence(sam, "ann", "03-01T00:00", "03-22T00:00")
+    let_cy_cover(boss, until: "03-22T00:00")
     expect book_at(sam, prospect("Acme", "DE"), "cy", "03-02T10:00").status() == 201
     japan = add_company(boss, "Acme Japan", "JP")
     expect scenes.open_deal(boss, japan, "cy").status() == 201

@@ -94,6 +94,12 @@ pub fn open_larger_office() -> (TestClient, TestClient) {
   (boss, sam)
 }
 
+// Makes Cy Ann's deputy, and sends her away for long enough that he's offered in her place.
+pub fn let_cy_cover(manager: TestClient, until: Str = "04-01T00:00") {
+  expect put_rep(manager, "ann", deputy: "cy").status() == 200
+  expect add_absence(manager, "ann", "03-01T00:00", until).status() == 201
+}
+
 pub fn open_deal(
   manager: TestClient,
   company: Str,
@@ -135,6 +141,11 @@ pub fn ids_at(reply: Reply, path: Str) -> List<Text> {
   List.filled_by(reply.int_at("{path}.size"), index => reply.text_at("{path}.{index}.id"))
 }
 
+pub fn booking_body(about: Prospect, host: Str, start: Str, contact: Str = "Kim") -> json.Writer {
+  meeting = json.object().put("prospect", about).put("contact", contact)
+  meeting.put("host", host).put("start", at(start))
+}
+
 pub fn book_at(
   user: TestClient,
   about: Prospect,
@@ -142,9 +153,9 @@ pub fn book_at(
   start: Str,
   unrelated_to: [Text] = [],
 ) -> Reply {
-  var meeting = json.object().put("prospect", about).put("contact", "Kim").put("host", host)
+  var meeting = booking_body(about, host, start)
   if not unrelated_to.is_empty() { meeting = meeting.put("unrelated_to", copy unrelated_to) }
-  user.post("/meetings", meeting.put("start", at(start)).finish())
+  user.post("/meetings", meeting.finish())
 }
 
 pub fn reschedule_to(user: TestClient, id: Str, host: Str, start: Str) -> Reply {
@@ -152,6 +163,12 @@ pub fn reschedule_to(user: TestClient, id: Str, host: Str, start: Str) -> Reply 
     "/meetings/{id}/reschedule",
     json.object().put("host", host).put("start", at(start)).finish(),
   )
+}
+
+// Returns the lists that a refusal or a preview has to leave as they are.
+pub fn snapshot(user: TestClient) -> List<Text> {
+  paths = ["/companies", "/deals", "/meetings?from=2027-01-01T00:00:00Z", "/clashes"]
+  paths.map(path => user.get(path).body)
 }
 
 // Returns a meeting's owner, host, host's role and status.

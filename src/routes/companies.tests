@@ -2,8 +2,8 @@ import random
 import tasks
 import server/scenarios { TestClient }
 import ../scenes {
-  add_company, book_at, log_in, open_larger_office, open_office, prospect, set_domains, set_parent,
-  with_server,
+  add_company, book_at, booking_body, let_cy_cover, log_in, open_larger_office, open_office,
+  prospect, set_domains, set_parent, snapshot, with_server,
 }
 
 test "a family has every branch at any depth, and can't loop" with scenarios {
@@ -142,10 +142,6 @@ test "a search lists each company with the same first word or whole name once, a
 
 fn link_to(parent: Str) -> Text { json.object().put("parent", parent).finish() }
 
-fn everything(user: TestClient) -> List<Text> {
-  ["/companies", "/meetings", "/clashes"].map(path => user.get(path).body)
-}
-
 test "a link's preview changes nothing, and the link is refused once that's outdated"
     with scenarios {
   with_server(() => {
@@ -155,7 +151,7 @@ test "a link's preview changes nothing, and the link is refused once that's outd
     clashing = book_at(sam, prospect("Acme France", "FR"), "bo", "03-02T10:00").text_at("id")
     moving = book_at(sam, prospect("Acme France", "FR"), "bo", "03-03T10:00").text_at("id")
     _ = book_at(sam, prospect("Zeta", "FR"), "bo", "03-04T10:00")
-    (path, link, before) = ("/companies/{france}", link_to(acme), everything(sam))
+    (path, link, before) = ("/companies/{france}", link_to(acme), snapshot(sam))
 
     expect sam.post("{path}/preview", link).status() == 403
     shown = boss.post("{path}/preview", link)
@@ -163,9 +159,9 @@ test "a link's preview changes nothing, and the link is refused once that's outd
       expect shown.int_at("{list}.size") == 1 and shown.text_at("{list}.0.meeting") == id
     }
 
-    expect everything(sam) == before
+    expect snapshot(sam) == before
     _ = sam.post("/meetings/{moving}/cancel", "")
-    canceled = everything(sam)
+    canceled = snapshot(sam)
     fresh = "fingerprint={boss.post("{path}/preview", link).text_at("fingerprint")}"
     for (query, status, code) in [
       ("fingerprint={shown.text_at("fingerprint")}", 409, "preview_outdated"),
@@ -175,7 +171,7 @@ test "a link's preview changes nothing, and the link is refused once that's outd
     ] {
       refused = boss.patch("{path}?{query}", link)
       expect refused.status() == status and refused.text_at("error") == code
-      expect everything(sam) == canceled
+      expect snapshot(sam) == canceled
     }
 
     applied = boss.patch("{path}?{fresh}", link)
@@ -211,7 +207,7 @@ test "a fingerprint is for one edit of one company, as that was when it was prev
 test "a preview is refused just as the edit is" with scenarios {
   with_server(() => {
     (boss, sam) = open_larger_office()
-    _ = scenes.add_absence(sam, "ann", "03-01T00:00", "03-22T00:00")
+    let_cy_cover(boss, until: "03-22T00:00")
     acme = book_at(sam, prospect("Acme", "DE"), "cy", "03-02T10:00").text_at("company")
     japan = add_company(boss, "Acme Japan", "JP")
     _ = scenes.open_deal(boss, japan, "cy")
@@ -267,8 +263,7 @@ test "a company, an alias or a contact can't be invisible" with scenarios {
     for name in ["\u{200b}", "\u{2060} \u{feff}"] { expect post_company(boss, name) == 400 }
     expect post_company(boss, "Acme", ["\u{ad}"]) == 400
     for (company, contact) in [("\u{200b}", "Kim"), ("Acme", "\u{200b}")] {
-      meeting = json.object().put("prospect", prospect(company, "DE")).put("contact", contact)
-      body = meeting.put("host", "ann").put("start", "2027-03-02T10:00:00Z").finish()
+      body = booking_body(prospect(company, "DE"), "ann", "03-02T10:00", contact).finish()
       expect sam.post("/meetings", body).status() == 400
     }
 

@@ -1,8 +1,8 @@
 import server/scenarios
 import ../samples { at }
 import ../scenes {
-  add_absence, add_company, ask, ids_at, open_office, prospect, put_rep, set_domains, time_at,
-  with_server,
+  add_absence, add_company, ask, booking_body, ids_at, open_office, prospect, put_rep, set_domains,
+  time_at, with_server,
 }
 
 test "a prospect is offered its owner's times, and asking saves nothing" with scenarios {
@@ -154,14 +154,7 @@ test "the owner's own limit on waiting decides when a deputy is offered and book
     (acme, from, days) = (prospect("Acme", "DE"), at("03-02T09:00"), each(0, 2, 30, 365))
     _ = put_rep(boss, "bo", max_wait_days: 10)
     _ = put_rep(boss, "ann", deputy: "bo", max_wait_days: days)
-    cover = json.object()
-      .put("prospect", acme)
-      .put("contact", "Kim")
-      .put("host", "bo")
-      .put("from", from)
-      .put("start", from)
-      .finish()
-
+    cover = booking_body(acme, "bo", "03-02T09:00").put("from", from).finish()
     for (longer, host, status) in [(0m, "ann", 409), (1m, "bo", 201)] {
       absence = json.object().put("start", from - 1h).put("end", from + 24h * days + longer)
       _ = sam.post("/reps/ann/absences", absence.finish())

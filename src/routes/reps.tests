@@ -1,7 +1,7 @@
 import server/scenarios { TestClient, anonymous, kill, start }
 import ../samples { at }
 import ../scenes {
-  add_absence, book_at, log_in, office_hours, open_office, plan_json, prospect, put_rep,
+  book_at, let_cy_cover, log_in, office_hours, open_office, plan_json, prospect, put_rep,
   reschedule_to, summary, time_at, with_server,
 }
 
@@ -83,8 +83,7 @@ test "only the host's hours count, and a new deputy changes nothing" with scenar
   with_server(() => {
     (boss, sam) = open_office()
     _ = put_rep(boss, "di")
-    _ = put_rep(boss, "ann", deputy: "cy")
-    _ = add_absence(sam, "ann", "03-01T00:00", "03-22T00:00")
+    let_cy_cover(boss, until: "03-22T00:00")
     id = book_at(sam, prospect("Acme", "DE"), "cy", "03-02T10:00").text_at("id")
 
     expect put_rep(boss, "ann", deputy: "di", hours: "[]").status() == 200
