@@ -1,5 +1,5 @@
 import json
-import server/scenarios { TestClient }
+import server/scenarios { Reply, TestClient }
 import ./scenes {
   add_company, book_at, close_deal, let_cy_cover, open_deal, open_larger_office, open_office,
   owner_of, pass_deal, plan_json, prospect, set_parent, snapshot, with_server,
@@ -165,6 +165,35 @@ test "a refusal names the deputy, the company and the deal to close" with scenar
     expect close_deal(boss, deal).status() == 200 and set_parent(boss, kaito, acme).status() == 200
     expect owner_of(boss, acme) == "ann" and owner_of(boss, kaito) == "ann"
   })
+}
+
+test "a refusal says in full why it's refused, and what to do" with scenarios {
+  with_server(() => {
+    (boss, _) = open_larger_office()
+    let_cy_cover(boss, until: "03-22T00:00")
+    acme = book_at(boss, prospect("Acme", "DE"), "cy", "03-02T10:00").text_at("company")
+    covered = `cy covered "Acme" as a deputy, and`
+    expect conflict(open_deal(boss, acme, "cy"))
+      == "{covered} can't be given a deal that would win it"
+
+    pilot = open_deal(boss, acme, "ann", "Pilot").text_at("id")
+    rollout = open_deal(boss, acme, "ann", "Rollout").text_at("id")
+    expect conflict(pass_deal(boss, pilot, "cy"))
+      == "{covered} would win it by the deal \"Pilot\" ({pilot}), so pass that deal to someone else"
+    expect pass_deal(boss, rollout, "cy").status() == 200
+    expect conflict(close_deal(boss, pilot))
+      == "{covered} would win it by the deal \"Rollout\" ({rollout}), so close that deal first"
+
+    expect conflict(book_at(boss, prospect("Acme France", "FR"), "bo", "03-02T10:00"))
+      == "this may be a relative of \"Acme\" ({acme}), which ann owns, "
+        + "so give that id as the parent or in unrelated_to"
+  })
+}
+
+// Returns the message of a 409.
+fn conflict(reply: Reply) -> Text {
+  expect reply.status() == 409
+  reply.text_at("message")
 }
 
 type Way = open_new | link_branch | link_parent | close_older | split_off_older

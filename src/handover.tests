@@ -1,8 +1,8 @@
 import server/scenarios
 import ./samples { at }
 import ./scenes {
-  add_absence, book_at, let_cy_cover, open_deal, open_office, plan_json, prospect, reschedule_to,
-  set_parent, summary, time_at, with_server,
+  add_absence, book_at, let_cy_cover, open_deal, open_larger_office, open_office, plan_json,
+  prospect, reschedule_to, set_parent, summary, time_at, with_server,
 }
 
 test "a meeting that its new owner can't attend keeps its time and its host" with scenarios {
@@ -117,6 +117,31 @@ test "an edit of domains alone hands nothing over, even if it's sent twice" with
 
     expect boss.patch(path, each(`{}`, `{"employees":1,"domains":["acme.de"]}`)).status() == 200
     expect summary(sam, id) == "bo bo owner booked"
+  })
+}
+
+test "an edit's preview shows a handover, unless it's of domains alone" with scenarios {
+  with_server(() => {
+    (boss, sam) = open_larger_office()
+    booked = book_at(sam, prospect("Acme", "DE"), "ann", "03-02T10:00")
+    (id, path) = (booked.text_at("id"), "/companies/{booked.text_at("company")}/preview")
+    in_the_way = book_at(sam, prospect("Zeta", "FR"), "bo", "03-02T10:00").text_at("id")
+    expect boss.put("/territories", plan_json("bo", "bo", fallback: "di")).status() == 200
+    expect sam.post("/meetings/{in_the_way}/cancel", "").status() == 200
+
+    for (body, expected) in [
+      (`{"domains":[]}`, "needs_rescheduling"),
+      (`{"name":"Acme","domains":["acme.com"]}`, "needs_rescheduling"),
+      (`{}`, "move"),
+      (`{"name":"Acme"}`, "move"),
+      (`{"aliases":["Acme AG"],"domains":[]}`, "move"),
+    ] {
+      shown = boss.post(path, body)
+      expect shown.text_at("{expected}.0.meeting") == id
+      expect ["stay", "move", "needs_rescheduling"].sum(list => shown.int_at("{list}.size")) == 1
+    }
+
+    expect summary(sam, id) == "bo ann former_owner needs_rescheduling"
   })
 }
 

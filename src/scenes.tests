@@ -67,13 +67,13 @@ pub fn owner_of(user: TestClient, company: Str) -> Text {
   user.get("/companies/{company}").text_at("ownership.owner")
 }
 
-pub fn plan_json(germany: Str, france: Str) -> Text {
+pub fn plan_json(germany: Str, france: Str, fallback: Str = "cy") -> Text {
   json.encode(Plan {
     territories: [
       Territory { name: "Germany", rep: germany, locations: ["DE"] },
       Territory { name: "France", rep: france, locations: ["FR"] },
     ],
-    fallback: "cy",
+    fallback,
   })
 }
 
@@ -90,7 +90,7 @@ pub fn open_office() -> (TestClient, TestClient) {
 pub fn open_larger_office() -> (TestClient, TestClient) {
   (boss, sam) = open_office()
   expect put_rep(boss, "di").status() == 200 and put_rep(boss, "ann", deputy: "cy").status() == 200
-  expect boss.put("/territories", plan_json("ann", "bo").replace(`"cy"`, `"di"`)).status() == 200
+  expect boss.put("/territories", plan_json("ann", "bo", fallback: "di")).status() == 200
   (boss, sam)
 }
 

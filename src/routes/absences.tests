@@ -1,5 +1,5 @@
 import server/scenarios
-import ../scenes { add_absence, log_in, put_rep, with_server }
+import ../scenes { add_absence, log_in, open_larger_office, put_rep, with_server }
 
 test "absences are added, listed and removed" with scenarios {
   with_server(() => {
@@ -24,5 +24,21 @@ test "an absence at either end of the calendar is still listed in RFC 3339" with
     listed = boss.get("/reps/ann/absences")
     expect listed.text_at("items.0.start").starts_with("0000-01-01T00:00:00")
     expect listed.text_at("items.0.end").starts_with("9999-12-31T23:59:59")
+  })
+}
+
+test "each representative may have 1,000 absences, and removing one makes room" with scenarios {
+  set_time_limit(2m)
+  with_server(() => {
+    (_, sam) = open_larger_office()
+    (start, end) = ("03-02T00:00", "03-03T00:00")
+    ids = List.filled_by(1_000, _ => add_absence(sam, "ann", start, end).text_at("id"))
+    refused = add_absence(sam, "ann", start, end)
+    expect refused.status() == 409 and refused.text_at("error") == "too_many_absences"
+    expect add_absence(sam, "bo", start, end).status() == 201
+
+    expect sam.delete("/reps/bo/absences/{ids[0]}").status() == 404
+    expect sam.delete("/reps/ann/absences/{ids[0]}").status() == 204
+    expect add_absence(sam, "ann", start, end).status() == 201
   })
 }

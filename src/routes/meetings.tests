@@ -1,8 +1,8 @@
 import server/scenarios
 import ../samples { at }
 import ../scenes {
-  add_absence, ask, book_at, open_deal, open_office, owner_of, prospect, put_rep, reschedule_to,
-  time_at, with_server,
+  add_absence, ask, book_at, ids_at, open_deal, open_larger_office, open_office, owner_of, prospect,
+  put_rep, reschedule_to, time_at, with_server,
 }
 
 test "only the owner's free times can be booked" with scenarios {
@@ -79,6 +79,22 @@ test "canceling frees the time, and a canceled or past meeting can't change" wit
     for id in [first, second] {
       expect reschedule_to(sam, id, "ann", "03-02T09:00").text_at("error") == "not_upcoming"
       expect sam.post("/meetings/{id}/cancel", "").text_at("error") == "not_upcoming"
+    }
+  })
+}
+
+test "a list filters by status, refuses a bad value, and ignores an unknown name" with scenarios {
+  with_server(() => {
+    (_, sam) = open_larger_office()
+    acme = book_at(sam, prospect("Acme", "DE"), "ann", "03-02T10:00").text_at("id")
+    zeta = book_at(sam, prospect("Zeta", "FR"), "bo", "03-02T11:00").text_at("id")
+    expect sam.post("/meetings/{acme}/cancel", "").status() == 200
+
+    expect ids_at(sam.get("/meetings?status=canceled"), "items") == [acme]
+    expect ids_at(sam.get("/meetings?status=booked"), "items") == [zeta]
+    expect ids_at(sam.get("/meetings?ownr=ann"), "items") == [acme, zeta]
+    for query in ["status=late", "limit=0", "limit=201"] {
+      expect sam.get("/meetings?{query}").status() == 400
     }
   })
 }
