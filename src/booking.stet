@@ -1,7 +1,7 @@
 // Promising a time to a customer.
 import error
 import ./calendar
-import ./meetings { Answer, HostRole, Meeting, Rescheduling }
+import ./meetings { UnrelatedIds, HostRole, Meeting, Rescheduling }
 import ./names { Name }
 import ./offers { Wish }
 import ./ownership
@@ -42,7 +42,7 @@ pub fn new_meeting(
   state: State,
   company: Str,
   contact: Name,
-  unrelated_to: Answer,
+  unrelated_to: UnrelatedIds,
   choice: Choice,
   user: Str,
   now: Moment,
@@ -69,7 +69,8 @@ pub fn new_meeting(
   }
 }
 
-// This keeps every upcoming meeting within the 64 MiB that one change has for rewriting them.
+// A handover may rewrite every upcoming meeting, with its records. This keeps them all within
+// `max_rewritten_meetings`, in routes/limits.stet.
 const max_reschedulings = 50
 
 // `others` has to be without this meeting, so that its new time may overlap its old one.

@@ -78,14 +78,14 @@ test "a mark outlasts later handovers, until one finds the owner free" with scen
     (boss, sam) = open_office()
     booked = book_at(sam, prospect("Acme", "DE"), "ann", "03-02T10:00")
     id = booked.text_at("id")
-    clash = book_at(sam, prospect("Zeta", "FR"), "bo", "03-02T10:00").text_at("id")
+    in_the_way = book_at(sam, prospect("Zeta", "FR"), "bo", "03-02T10:00").text_at("id")
     for _ in 0..2 {
       expect boss.put("/territories", plan_json("bo", "bo")).text_at("needs_rescheduling.0.meeting")
         == id
     }
 
     deal = open_deal(boss, booked.text_at("company")).text_at("id")
-    _ = sam.post("/meetings/{clash}/cancel", "")
+    _ = sam.post("/meetings/{in_the_way}/cancel", "")
     expect summary(sam, id) == "bo ann former_owner needs_rescheduling"
     _ = scenes.close_deal(boss, deal)
     expect summary(sam, id) == "bo bo owner booked"
@@ -97,14 +97,14 @@ test "an edit of domains alone hands nothing over, even if it's sent twice" with
     (boss, sam) = open_office()
     booked = book_at(sam, prospect("Acme", "DE"), "ann", "03-01T12:00")
     (id, path) = (booked.text_at("id"), "/companies/{booked.text_at("company")}")
-    clash = book_at(sam, prospect("Zeta", "FR"), "bo", "03-01T12:00").text_at("id")
+    in_the_way = book_at(sam, prospect("Zeta", "FR"), "bo", "03-01T12:00").text_at("id")
 
     // The meeting either waits for Bo, or is hidden from the handover by a fast clock.
     error_of_clock = each(0h, 4h)
     scenarios.move_clock(error_of_clock)
     _ = boss.put("/territories", plan_json("bo", "bo"))
     scenarios.move_clock(-error_of_clock)
-    _ = sam.post("/meetings/{clash}/cancel", "")
+    _ = sam.post("/meetings/{in_the_way}/cancel", "")
 
     before = sam.get("/meetings/{id}").body
     for body in [

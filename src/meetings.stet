@@ -24,8 +24,8 @@ pub fn HostRole.former(self) -> HostRole {
 // A time that was promised, and who agreed another with the customer.
 pub data Rescheduling { previous: Slot, user: Text, at: Moment }
 
-// The companies that a booking says its customer isn't related to.
-pub type Answer = List<Text> where it.size <= 10, "must have at most ten ids"
+// A booking's `unrelated_to`, which lists the companies that its customer isn't related to.
+pub type UnrelatedIds = List<Text> where it.size <= 10, "must have at most ten ids"
 
 pub data Meeting is Json {
   company: Text,
@@ -37,7 +37,7 @@ pub data Meeting is Json {
   booked_by: Text,
   reschedulings: List<Rescheduling> = [],
   canceled_by: Text? = none,
-  unrelated_to: Answer = [],
+  unrelated_to: UnrelatedIds = [],
 } where (host == ownership.owner) == (host_role is :owner)
 
 pub fn Meeting.is_upcoming(self, now: Moment) -> Bool { @canceled_by is none and now < @slot.start }

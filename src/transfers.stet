@@ -8,7 +8,8 @@ pub data Transfer { from: Text, to: Text, slot: Slot, is_possible: Bool }
 // Says which transfer holds each quarter of each person's time.
 type Diary { holders: Map<(Text, Quarter), Int> = Map() }
 
-fn Diary.clashes(self, host: Str, slot: Slot) -> List<Int> {
+// Returns the transfers that hold any of this time.
+fn Diary.holders_of(self, host: Str, slot: Slot) -> List<Int> {
   slot.quarters().filter_map(quarter => @holders.get((host, quarter)))
 }
 
@@ -44,16 +45,16 @@ fn Settlement.decide(edit self, transfers: [Transfer], first: Int) {
   while placed < group.size {
     index = group[placed]
     Transfer { to, slot, is_possible, .. } = transfers[index]
-    rival = @taken.clashes(to, slot).first()
-    if not is_possible or @fates[index] is :stays or rival is not none {
+    competitor = @taken.holders_of(to, slot).first()
+    if not is_possible or @fates[index] is :stays or competitor is not none {
       for other in group[..placed] { @taken.release(transfers[other].to, transfers[other].slot) }
-      for other in held_up(needed_by, index, rival) { @fates[other] = :stays }
+      for other in held_up(needed_by, index, competitor) { @fates[other] = :stays }
       return
     }
 
     @taken.hold(to, slot, index)
     placed += 1
-    for other in @hosted.clashes(to, slot) {
+    for other in @hosted.holders_of(to, slot) {
       if @fates[other] is :goes or needed_by.has(other) { continue }
       needed_by[other] = index
       group.push(other)
@@ -65,11 +66,11 @@ fn Settlement.decide(edit self, transfers: [Transfer], first: Int) {
 
 // Returns the transfers in a group that can't go, now that `blocked` has found no room. Settling
 // them all at once saves following a long chain again from each of its links.
-fn held_up(needed_by: Map<Int, Int>, blocked: Int, rival: Int?) -> Set<Int> {
+fn held_up(needed_by: Map<Int, Int>, blocked: Int, competitor: Int?) -> Set<Int> {
   behind = chain_to(needed_by, blocked)
 
-  // Either of two rivals in the group may yet go, so they only hold up those that need both.
-  if rival is some(other) and needed_by.has(other) {
+  // Either of two competitors in the group may yet go, so they only hold up those that need both.
+  if competitor is some(other) and needed_by.has(other) {
     return behind.intersection(chain_to(needed_by, other))
   }
 

@@ -148,14 +148,14 @@ test "a link's preview changes nothing, and the link is refused once that's outd
     (boss, sam) = open_larger_office()
     (acme, france) = (add_company(boss, "Acme", "DE"), add_company(boss, "Acme France", "FR"))
     staying = book_at(sam, prospect("Acme", "DE"), "ann", "03-02T10:00").text_at("id")
-    clashing = book_at(sam, prospect("Acme France", "FR"), "bo", "03-02T10:00").text_at("id")
+    blocked = book_at(sam, prospect("Acme France", "FR"), "bo", "03-02T10:00").text_at("id")
     moving = book_at(sam, prospect("Acme France", "FR"), "bo", "03-03T10:00").text_at("id")
     _ = book_at(sam, prospect("Zeta", "FR"), "bo", "03-04T10:00")
     (path, link, before) = ("/companies/{france}", link_to(acme), snapshot(sam))
 
     expect sam.post("{path}/preview", link).status() == 403
     shown = boss.post("{path}/preview", link)
-    for (list, id) in [("stay", staying), ("move", moving), ("needs_rescheduling", clashing)] {
+    for (list, id) in [("stay", staying), ("move", moving), ("needs_rescheduling", blocked)] {
       expect shown.int_at("{list}.size") == 1 and shown.text_at("{list}.0.meeting") == id
     }
 
@@ -177,7 +177,7 @@ test "a link's preview changes nothing, and the link is refused once that's outd
     applied = boss.patch("{path}?{fresh}", link)
     expect applied.body == sam.get("/companies").json_at("items.1")
       and applied.text_at("parent") == acme
-    for id in [staying, clashing] {
+    for id in [staying, blocked] {
       meeting = sam.get("/meetings/{id}")
       expect meeting.text_at("ownership.owner") == "ann"
       expect meeting.text_at("slot.start") == "2027-03-02T10:00:00.000Z"

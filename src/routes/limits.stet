@@ -15,5 +15,9 @@ pub const for_rivals = http.Options { cpu: 10s, memory: 512 << 20 }
 // A change of plan's report is kept for its repeats. One on 10,000 meetings can take 32 MB.
 pub const max_report = 40 << 20
 
-// That report is saved in the same change as the meetings that it's about.
-pub const max_change = (64 << 20) + max_report
+// The bytes that a handover has for saving every upcoming meeting again. The quotas of meetings and
+// reschedulings in booking.stet are chosen to fit.
+const max_rewritten_meetings = 64 << 20
+
+// One change saves both those meetings and the report on them.
+pub const max_change = max_rewritten_meetings + max_report

@@ -5,7 +5,7 @@ import json { Json }
 import server/http { Created, Reply, Request, Response, SignedIn }
 import server/verbs { Verbs }
 import ../booking { Choice }
-import ../meetings { Answer, Meeting, Status }
+import ../meetings { UnrelatedIds, Meeting, Status }
 import ../names { NewName }
 import ../offers { Offer, Wish }
 import ../ownership
@@ -66,7 +66,7 @@ data NewMeeting is Json {
   start: Start,
   minutes: Minutes = slots.usual_minutes,
   from: Moment?,
-  unrelated_to: Answer = [],
+  unrelated_to: UnrelatedIds = [],
 }
 
 fn book(caller: SignedIn<Text>, request: Request, sent: NewMeeting) -> Response {

@@ -30,12 +30,12 @@ test "a preview changes nothing, and shows what applying it does" with scenarios
   with_server(() => {
     (boss, sam) = open_office()
     moving = book_at(sam, prospect("Acme", "DE"), "ann", "03-02T09:00").text_at("id")
-    clashing = book_at(sam, prospect("Acme", "DE"), "ann", "03-02T10:00").text_at("id")
+    blocked = book_at(sam, prospect("Acme", "DE"), "ann", "03-02T10:00").text_at("id")
     staying = book_at(sam, prospect("Zeta", "FR"), "bo", "03-02T10:00").text_at("id")
     before = sam.get("/meetings").body
 
     shown = boss.post("/territories/preview", plan_json("bo", "bo"))
-    for (list, id) in [("move", moving), ("needs_rescheduling", clashing), ("stay", staying)] {
+    for (list, id) in [("move", moving), ("needs_rescheduling", blocked), ("stay", staying)] {
       expect shown.int_at("{list}.size") == 1 and shown.text_at("{list}.0.meeting") == id
     }
 
