@@ -5,6 +5,7 @@ import ./meetings { UnrelatedIds, HostRole, Meeting, Rescheduling }
 import ./names { Name }
 import ./offers { Wish }
 import ./ownership
+import ./reps
 import ./slots { Slot, Start }
 import ./state { State }
 
@@ -17,12 +18,12 @@ fn Choice.slot(self) -> Slot { Slot { start: @start, minutes: @wish.minutes } }
 spec fn is_on_offer(state: State, owner: Str, choice: Choice) -> Bool {
   opaque
   Choice { wish, host, start } = choice
-  rep = offers.stored_rep(state, owner)
+  rep = reps.stored(state.reps, owner)
   wish.from <= start < wish.from + 24h * 366
     and (host == owner
       or (rep.deputy == host
         and offers.needs_cover(rep, offers.calendar_for(state, owner, wish), wish, start)))
-    and offers.calendar_of(state, host, start, start + 1m * wish.minutes)
+    and reps.calendar_of(state, host, start, start + 1m * wish.minutes)
       .has_room(Slot { start, minutes: wish.minutes })
 }
 
@@ -114,7 +115,7 @@ fn check_choice(state: State, owner: Str, choice: Choice) -> HostRole {
     )
   }
 
-  if not offers.calendar_of(state, host, start, choice.slot().end()).is_free(choice.slot()) {
+  if not reps.calendar_of(state, host, start, choice.slot().end()).is_free(choice.slot()) {
     fail error.conflict("the host isn't free at that time", code: "not_free")
   }
 

@@ -3,8 +3,8 @@
 import json { Json }
 import ./calendar { Calendar }
 import ./meetings { HostRole, Meeting, Meetings }
-import ./offers
 import ./ownership { Ownership }
+import ./reps
 import ./slots { Slot }
 import ./state { State }
 import ./territories { Plan }
@@ -117,7 +117,7 @@ fn movable_meetings(state: State, cases: [Case], now: Moment) -> Set<Text> {
   until = cases.map(it => it.meeting.slot.end()).max() else return Set()
   var calendars = Map<Text, Calendar>()
   for owner in Set.of(cases.map(it => it.rightful.owner)) {
-    calendars[owner] = offers.calendar_of(state, owner, now, until)
+    calendars[owner] = reps.calendar_of(state, owner, now, until)
   }
 
   for Case { meeting, .. } in cases {

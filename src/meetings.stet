@@ -3,7 +3,6 @@ import json { Json }
 import server/store
 import ./calendar { Calendar }
 import ./names { Name }
-import ./offers
 import ./ownership { Ownership }
 import ./reps
 import ./slots { Quarter, Slot }
@@ -77,7 +76,7 @@ pub fn Meeting.status(self, state: State, now: Moment) -> Status {
   if @slot.start <= now { return :past }
   is_host_away = state.absences.all().under(@host).any(row => row.value().overlaps(@slot))
   if is_host_away or @host_role.is_former { return :needs_rescheduling }
-  is_host_working = offers.stored_rep(state, @host).empty_calendar().is_free(@slot)
+  is_host_working = reps.stored(state.reps, @host).empty_calendar().is_free(@slot)
   if is_host_working { :booked } else { :needs_rescheduling }
 }
 

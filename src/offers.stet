@@ -2,7 +2,6 @@
 import error
 import json { Json }
 import ./calendar { Calendar }
-import ./meetings
 import ./reps { Rep }
 import ./slots { Minutes, Slot, Start }
 import ./state { State }
@@ -56,7 +55,7 @@ spec fn are_free_from_first(times: [Start], diary: Calendar, wish: Wish) -> Bool
 
 pub fn offer(state: State, owner: Str, wish: Wish, limit: Int) -> Offer {
   require limit >= 1
-  spec owner_rep = stored_rep(state, owner)
+  spec owner_rep = reps.stored(state.reps, owner)
   spec owner_diary = calendar_for(state, owner, wish)
   claim if result.is_deputy {
     owner_rep.deputy == result.host
@@ -77,7 +76,7 @@ pub fn offer(state: State, owner: Str, wish: Wish, limit: Int) -> Offer {
   // The times are the host's, and begin with their earliest.
   claim are_free_from_first(result.times, calendar_for(state, result.host, wish), wish)
 
-  rep = stored_rep(state, owner)
+  rep = reps.stored(state.reps, owner)
   times = free_times(state, owner, wish, limit)
   owner_next_free = times.first()
   if rep.deputy is some(deputy) {
@@ -92,12 +91,12 @@ pub fn offer(state: State, owner: Str, wish: Wish, limit: Int) -> Offer {
 }
 
 pub fn is_cover_offered(state: State, owner: Str, host: Str, wish: Wish, start: Moment) -> Bool {
-  spec owner_rep = stored_rep(state, owner)
+  spec owner_rep = reps.stored(state.reps, owner)
   claim result
     == (owner_rep.deputy == host
       and needs_cover(owner_rep, calendar_for(state, owner, wish), wish, start))
 
-  rep = stored_rep(state, owner)
+  rep = reps.stored(state.reps, owner)
   owner_next_free = free_times(state, owner, wish, 1).first()
   rep.deputy == host and may_cover(start, wish.from, owner_next_free, rep.max_wait())
 }
@@ -112,20 +111,5 @@ fn free_times(state: State, rep: Str, wish: Wish, limit: Int) -> List<Start> {
 
 // Returns a calendar that's right for every slot that a wish could be offered.
 pub fn calendar_for(state: State, rep: Str, wish: Wish) -> Calendar {
-  calendar_of(state, rep, wish.from, wish.from + calendar.search_window + 1m * wish.minutes)
-}
-
-// Returns a calendar that's right for slots that lie between `from` and `until`.
-pub fn calendar_of(state: State, id: Str, from: Moment, until: Moment) -> Calendar {
-  Calendar {
-    ..stored_rep(state, id).empty_calendar(),
-    absences: state.absences.all().under(id).values().filter(absence => absence.end > from),
-    booked: meetings.booked_quarters(state.meetings, id, from, until),
-  }
-}
-
-pub fn stored_rep(state: State, id: Str) -> Rep {
-  claim state.reps.row(id) == some(result)
-
-  state.reps.get(id) else panic("representatives are never removed")
+  reps.calendar_of(state, rep, wish.from, wish.from + calendar.search_window + 1m * wish.minutes)
 }

@@ -1,9 +1,12 @@
-// The sales representatives.
+// The sales representatives, and their calendars.
 import json { Json }
 import tzdata
 import zone { Zone }
+import server/store
 import ./calendar { Calendar, Shift }
+import ./meetings
 import ./names { Name }
+import ./state { State }
 
 // Managers choose these, so that a territory plan is easy to read.
 pub type RepId = Text
@@ -28,12 +31,29 @@ pub data Rep is Json {
   max_wait_days: WaitDays = 7,
 }
 
+pub type Reps = store.Table<Text, Rep>
+
+pub fn stored(reps: Reps, id: Str) -> Rep {
+  claim reps.row(id) == some(result)
+
+  reps.get(id) else panic("representatives are never removed")
+}
+
 // Returns how long a customer may wait for this representative before their deputy is offered.
 pub fn Rep.max_wait(self) -> Duration { 24h * @max_wait_days }
 
 // Returns their working hours, without any absences or meetings.
 pub fn Rep.empty_calendar(self) -> Calendar {
   Calendar { zone: zones.get(@time_zone) else panic("a ZoneName is a known zone"), hours: @hours }
+}
+
+// Returns a calendar that's right for slots that lie between `from` and `until`.
+pub fn calendar_of(state: State, id: Str, from: Moment, until: Moment) -> Calendar {
+  Calendar {
+    ..stored(state.reps, id).empty_calendar(),
+    absences: state.absences.all().under(id).values().filter(absence => absence.end > from),
+    booked: meetings.booked_quarters(state.meetings, id, from, until),
+  }
 }
 
 test "every time zone is the one that its name stands for" {

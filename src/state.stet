@@ -9,14 +9,14 @@ import ./deputies
 import ./meetings { Meeting, Meetings, Rescheduling }
 import ./names
 import ./ownership
-import ./reps { Rep }
+import ./reps { Reps }
 import ./rivals
 import ./roles { Role }
 import ./rulings { Rulings }
 import ./territories { Plan, Plans }
 
 pub type State {
-  pub reps: store.Table<Text, Rep> = store.Table.new(max_rows: 5_000),
+  pub reps: Reps = store.Table.new(max_rows: 5_000),
   pub absences: store.Table<(Text, Text), Absence> = store.Table(),  // by representative and id
   pub companies: Companies = store.Table.new(max_rows: 100_000),
   pub plans: Plans = store.Table(),  // by version, from 1

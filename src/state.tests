@@ -4,6 +4,7 @@ import ./companies { Company }
 import ./domains
 import ./meetings { HostRole, Meeting }
 import ./ownership { Ownership }
+import ./reps { Rep }
 import ./samples { at, slot_at }
 import ./slots { Slot }
 import ./territories { Territory }
