@@ -1,4 +1,3 @@
-import error
 import unicode
 
 // The name of a person, a company, a territory or a deal.
@@ -11,13 +10,8 @@ pub fn is_visible(name: Str) -> Bool {
   name.char_list().any(char => not char.is_space() and not unicode.is_default_ignorable(char))
 }
 
-// For a field of a request that's always saved as something new.
+// For a field of a request that's always saved as something new. fields.stet checks the others.
 pub type NewName = Name where is_visible(it), "must have a visible character"
-
-// The same refusal, for a field that may repeat an invisible name that's already saved.
-pub fn refuse_invisible(field: Str, name: Name) {
-  _ = error.check_field(field, NewName.of(name), "must have a visible character")
-}
 
 // Returns a name's words in lower case, without punctuation. A name that's all punctuation keeps
 // it, as one word.

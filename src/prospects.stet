@@ -3,6 +3,7 @@ import error
 import json { Json }
 import ./companies { Companies, Company, Domains, Employees }
 import ./domains { Domain }
+import ./fields
 import ./locations { Location }
 import ./names { Name }
 import ./state { State }
@@ -20,16 +21,11 @@ pub data Prospect is Json {
 // enter.
 pub fn find_or_add(edit state: State, prospect: Prospect, new_id: Str) -> Text {
   Prospect { company: name, location, employees, parent, domain } = prospect
-  if parent is some(parent_id) {
-    _ = error.check_field(
-      "prospect.parent",
-      state.companies.get(parent_id),
-      "must be a company's id",
-    )
-  }
+  if parent is some(parent_id) { fields.check_company_id(state, "prospect.parent", parent_id) }
+
+  fields.check_sought_name(state, "prospect.company", name)
 
   id = companies.named(state.companies, name) else {
-    names.refuse_invisible("prospect.company", name)
     domains: Domains = if domain is some(given) { [given] } else { [] }
     state.companies.insert(new_id, Company { name, location, employees, parent, domains })
     return new_id

@@ -6,6 +6,7 @@ import server/http { Created, Reply, Request, Response, SignedIn, Staff }
 import server/verbs { Verbs }
 import ../companies { Companies, Company }
 import ../deputies
+import ../fields
 import ../handover { Effect }
 import ../names
 import ../ownership { Ownership }
@@ -35,7 +36,10 @@ data Search is http.Query { like: names.Name?, cursor: Text = "", limit: PageSiz
 
 fn list(_: SignedIn<Text>, request: Request, search: Search) -> Listing<CompanyView> {
   database.read(request, state => match search.like {
-    some(name) => page_like(state.companies, name, search.cursor, search.limit)
+    some(name) => {
+      fields.check_sought_name(state, "like", name)
+      page_like(state.companies, name, search.cursor, search.limit)
+    }
     none => listing(
       state.companies.all().page(search.cursor, search.limit, (id, company) => view(id, company))
     )
@@ -50,7 +54,6 @@ fn page_like(
   cursor: Str,
   limit: PageSize,
 ) -> Listing<CompanyView> {
-  if companies.named(all, name) is none { names.refuse_invisible("like", name) }
   ids = companies.like(all, name, if all.has(cursor) { cursor } else { none }, limit + 1)
   Listing {
     items: ids.first_items(limit).map(id => view(id, companies.stored(all, id))),
@@ -163,15 +166,9 @@ fn revise(
 }
 
 fn save(edit state: State, id: Str, company: Company) {
-  was = state.companies.get(id)
-  if was?.name != company.name { names.refuse_invisible("name", company.name) }
-  for index, alias in company.aliases {
-    is_kept = was is some(had) and had.aliases.has(alias)
-    if not is_kept { names.refuse_invisible("aliases[{index}]", alias) }
-  }
-
+  fields.check_company_names(state, id, company)
   if company.parent is some(parent) {
-    _ = error.check_field("parent", state.companies.get(parent), "must be a company's id")
+    fields.check_company_id(state, "parent", parent)
     if companies.lineage(state.companies, parent).has(id) {
       fail error.conflict("a company can't be its own ancestor", code: "parent_loop")
     }

@@ -7,6 +7,7 @@ import server/verbs { Verbs }
 import ../companies
 import ../deals { Deal }
 import ../deputies
+import ../fields
 import ../handover
 import ../names { NewName }
 import ../ownership
@@ -40,7 +41,7 @@ data NewDeal is Json { company: Text, title: NewName, rep: Text? }
 
 fn open(caller: Staff<Text>, request: Request, new: NewDeal) -> Response {
   database.write(request, caller, (state, tx) => {
-    _ = error.check_field("company", state.companies.get(new.company), "must be a company's id")
+    fields.check_company_id(state, "company", new.company)
     id = tx.new_id()
     if state.deals.has(id) { panic("a new id is unused") }
     deal = Deal {
@@ -61,7 +62,7 @@ fn rep_for(state: State, new: NewDeal) -> Text {
   rep = new.rep else current.owner
   if rep == current.owner { return rep }
 
-  _ = error.check_field("rep", state.reps.get(rep), "must be a representative's id")
+  fields.check_rep_id(state, "rep", rep)
   if current.rule is :open_deal(_) {
     fail error.conflict("someone else has an open deal with this family", code: "deal_conflict")
   }
@@ -75,7 +76,7 @@ fn pass(caller: Staff<Text>, request: Request, id: Str, body: http.Later<Recipie
   database.write(request, caller, (state, tx) => {
     var deal = error.found(state.deals.get(id))
     rep = body.read().rep
-    _ = error.check_field("rep", state.reps.get(rep), "must be a representative's id")
+    fields.check_rep_id(state, "rep", rep)
     refuse_closed(deal)
 
     // Saving would try the family's waiting meetings again, even if the deal stayed where it is.

@@ -5,6 +5,7 @@ import json { Json }
 import server/http { Created, Reply, Request, Response, SignedIn }
 import server/verbs { Verbs }
 import ../booking { Choice }
+import ../fields
 import ../meetings { UnrelatedIds, Meeting, Status }
 import ../names { NewName }
 import ../offers { Offer, Wish }
@@ -72,11 +73,7 @@ data NewMeeting is Json {
 fn book(caller: SignedIn<Text>, request: Request, sent: NewMeeting) -> Response {
   database.write(request, caller, (state, tx) => {
     for index, other in sent.unrelated_to {
-      _ = error.check_field(
-        "unrelated_to[{index}]",
-        state.companies.get(other),
-        "must be a company's id",
-      )
+      fields.check_company_id(state, "unrelated_to[{index}]", other)
     }
 
     before = copy state

@@ -4,7 +4,7 @@ import format { Flat }
 import json { Json }
 import server/http { Request, Response, SignedIn, Staff }
 import server/verbs { Verbs }
-import ../names
+import ../fields
 import ../reps { Rep, RepId }
 import ../state { database }
 import ./paging { Listing, Paging, listing }
@@ -27,7 +27,7 @@ fn list(_: SignedIn<Text>, request: Request, wanted: Paging) -> Listing<RepView>
 
 fn save(caller: Staff<Text>, request: Request, id: RepId, rep: Rep) -> Response {
   database.write(request, caller, (state, _) => {
-    if state.reps.get(id)?.name != rep.name { names.refuse_invisible("name", rep.name) }
+    fields.check_rep_name(state, id, rep)
     if rep.deputy is some(deputy) {
       error.check(
         deputy != id and state.reps.has(deputy),

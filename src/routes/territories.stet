@@ -2,8 +2,8 @@
 import error
 import server/http { Request, Response, SignedIn, Staff }
 import server/verbs { Verbs }
+import ../fields
 import ../handover
-import ../names
 import ../state { State, database }
 import ../territories { Plan }
 import ./limits
@@ -52,18 +52,11 @@ fn check_plan(state: State, plan: Plan) {
     fail error.new(413, "the plan is too large", code: "too_large")
   }
 
-  if plan.find_new_invisible(state.plans) is some(index) {
-    names.refuse_invisible("territories[{index}].name", plan.territories[index].name)
-  }
-
-  _ = error.check_field("fallback", state.reps.get(plan.fallback), "must be a representative's id")
+  fields.check_territory_names(state, plan)
+  fields.check_rep_id(state, "fallback", plan.fallback)
   var seen = Set<Text>()
   for index, territory in plan.territories {
-    _ = error.check_field(
-      "territories[{index}].rep",
-      state.reps.get(territory.rep),
-      "must be a representative's id",
-    )
+    fields.check_rep_id(state, "territories[{index}].rep", territory.rep)
 
     // A meeting's rule refers to its territory by name.
     error.check(seen.add(territory.name), "two territories have the same name")
