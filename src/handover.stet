@@ -149,10 +149,17 @@ fn effect_on(state: State, case: Case, is_owner_free: Bool, now: Moment) -> Effe
     result.after.ownership.owner, result.after.host, result.after.host_role,
   )
 
-  Meeting { company, slot, host, host_role, .. } = case.meeting
-  before = Assignment { ownership: case.meeting.ownership, host, host_role }
-  after = assign(case.meeting, case.rightful, is_owner_free)
-  outcome: Outcome = if assigned(case.meeting, after).status(state, now) is :needs_rescheduling {
+  assignment = assign(case.meeting, case.rightful, is_owner_free)
+  effect_between(state, case.id, case.meeting, assigned(case.meeting, assignment), now)
+}
+
+// Compares a meeting as it was with what a change leaves of it.
+fn effect_between(state: State, id: Str, was: Meeting, meeting: Meeting, now: Moment) -> Effect {
+  claim result.meeting == id and result.slot == was.slot
+  claim result.before == assignment_of(was) and result.after == assignment_of(meeting)
+
+  (before, after) = (assignment_of(was), assignment_of(meeting))
+  outcome: Outcome = if meeting.status(state, now) is :needs_rescheduling {
     :needs_rescheduling
   } else if after.ownership.owner == before.ownership.owner and after.host == before.host {
     :stay
@@ -160,7 +167,11 @@ fn effect_on(state: State, case: Case, is_owner_free: Bool, now: Moment) -> Effe
     :move
   }
 
-  Effect { meeting: case.id, company, slot, outcome, before, after }
+  Effect { meeting: id, company: was.company, slot: was.slot, outcome, before, after }
+}
+
+fn assignment_of(meeting: Meeting) -> Assignment {
+  Assignment { ownership: meeting.ownership, host: meeting.host, host_role: meeting.host_role }
 }
 
 fn assigned(meeting: Meeting, to: Assignment) -> Meeting {
@@ -206,25 +217,13 @@ pub fn leave_meetings(state: State, company_ids: [Text], now: Moment) -> List<Ef
 
   in_booking_order(upcoming_with(state, company_ids, now)).map(id => {
     meeting = state.meetings.get(id) else panic("meetings are never removed")
-    Meeting { company, slot, host, host_role, .. } = meeting
-    kept = Assignment { ownership: meeting.ownership, host, host_role }
-    is_marked = meeting.status(state, now) is :needs_rescheduling
-    outcome: Outcome = if is_marked { :needs_rescheduling } else { :stay }
-    Effect { meeting: id, company, slot, outcome, before: kept, after: kept }
+    effect_between(state, id, meeting, meeting, now)
   })
 }
 
 // Puts a new territory plan in force, and returns its effect on each upcoming meeting.
 pub fn change_plan(edit state: State, plan: Plan, now: Moment) -> List<Effect> {
-  // Each listed meeting changes just as its effect says, and no other meeting changes.
-  claim every effect in result {
-    is_stored_as(old state.meetings, effect, effect.before)
-      and is_stored_as(state.meetings, effect, effect.after)
-  }
-
-  claim every id: Text {
-    result.any(it => it.meeting == id) or state.meetings.row(id) == (old state.meetings).row(id)
-  }
+  claim are_true_effects(result, old state.meetings, state.meetings)
 
   state.plans.insert(state.plans.size() + 1, plan)
   changes = effects(state, meetings.upcoming(state.meetings, now), now)

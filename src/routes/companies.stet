@@ -89,6 +89,27 @@ fn add(caller: Staff<Text>, request: Request, company: Company) -> Response {
   })
 }
 
+// `company` is as the edit would leave it.
+data Edit { id: Text, company: Company, are_domains_sent: Bool }
+
+// A patch can't say which fields were sent, so the handlers also take its body as plain JSON.
+fn read_edit(
+  state: State,
+  id: Str,
+  body: http.Later<json.Doc>,
+  patch: http.Patch<Company>,
+) -> Edit {
+  // allow(mass-assignment): a manager may change every field of a company.
+  company = patch.applied_to(error.found(state.companies.get(id)))
+  Edit { id, company, are_domains_sent: body.read().at("domains").has_value() }
+}
+
+// An edit that changes nothing counts if it sends the domains, so that sending them twice does no
+// more than sending them once.
+fn Edit.is_of_domains_alone(self, was: Company) -> Bool {
+  if @company == was { @are_domains_sent } else { @company.is_same_but_for_domains(was) }
+}
+
 fn preview(
   _: Staff<Text>,
   request: Request,
@@ -101,7 +122,7 @@ fn preview(
     var state = copy saved
 
     // allow(lost-edit): a preview is the real change, made to a copy.
-    change(edit state, id, body, patch, now)
+    change(edit state, read_edit(saved, id, body, patch), now)
   })
 }
 
@@ -115,41 +136,26 @@ fn apply(
 ) -> Response {
   previews.refuse_other_parameters(request)
   database.write(request, caller, (state, tx) => {
-    confirmed.refuse_outdated(change(edit state, id, body, patch, tx.now))
+    wanted = read_edit(state, id, body, patch)
+    confirmed.refuse_outdated(change(edit state, wanted, tx.now))
     http.json_of(200, view(id, companies.stored(state.companies, id)))
   })
 }
 
-fn change(
-  edit state: State,
-  id: Str,
-  body: http.Later<json.Doc>,
-  patch: http.Patch<Company>,
-  now: Moment,
-) -> Report {
-  was = error.found(state.companies.get(id))
-
-  // allow(mass-assignment): a manager may change every field of a company.
-  company = patch.applied_to(was)
-  are_domains_sent = body.read().at("domains").has_value()
-  previews.report(view(id, was), company, revise(edit state, id, company, are_domains_sent, now))
+fn change(edit state: State, wanted: Edit, now: Moment) -> Report {
+  replaced = view(wanted.id, companies.stored(state.companies, wanted.id))
+  previews.report(replaced, wanted.company, revise(edit state, wanted, now))
 }
 
 // Saves an edit, and returns its effect on the upcoming meetings of the family as it was and as it
 // is.
-fn revise(
-  edit state: State,
-  id: Str,
-  company: Company,
-  are_domains_sent: Bool,
-  now: Moment,
-) -> List<Effect> {
+fn revise(edit state: State, wanted: Edit, now: Moment) -> List<Effect> {
   claim if succeeds {
     handover.are_true_effects(result, old state.meetings, state.meetings)
   }
 
+  Edit { id, company, .. } = wanted
   before = copy state
-  was = companies.stored(before.companies, id)
   save(edit state, id, company)
 
   // A company that changes families takes its deals along, which may affect both.
@@ -157,7 +163,7 @@ fn revise(
   members = families.flat_map(it => it.members)
 
   // A handover would try the waiting meetings again, and a domain alone mustn't change a meeting.
-  if company.is_same_but_for_domains(was) and (are_domains_sent or company != was) {
+  if wanted.is_of_domains_alone(companies.stored(before.companies, id)) {
     return handover.leave_meetings(state, members, now)
   }
 
