@@ -35,8 +35,8 @@ fn main() {
   })
 
   (free, also_free) = (starts[quota], starts[quota + 1])
-  zeta = booking(prospect("Zeta", "DE"), "ann", free).put("from", free)
-  harness.check_conflict(api, "/meetings", sending("POST", zeta.finish()), "too_many_meetings")
+  zeta = booking(prospect("Zeta", "DE"), "ann", free).put("from", free).finish()
+  harness.check_conflict(api, "/meetings", sending("POST", zeta), "too_many_meetings")
   if api.get_json<Listing>("/companies").items.size != 1 { panic("a refused company was saved") }
 
   new_time = json.object().put("host", "ann").put("from", also_free).put("start", also_free)
@@ -44,7 +44,7 @@ fn main() {
   if moved.status != 200 { panic("the meeting wasn't rescheduled") }
 
   _ = api.post_json<Saved>("/meetings/{ids[1]}/cancel", `{}`)
-  booked = api.request("/meetings", sending("POST", zeta.finish()))
+  booked = api.request("/meetings", sending("POST", zeta))
   if booked.status != 201 { panic("canceling made no room") }
   harness.stop(server)
 }
