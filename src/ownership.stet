@@ -51,13 +51,31 @@ pub fn decide(plan: Plan, account: Account, is_head: Bool) -> Ownership {
     if account.open_deals.all(it => it.rep == deal.rep) { result.owner == deal.rep }
   }
 
+  by_first_rule(plan, account, is_head, head => plan.territories.find_where(it => it.covers(head)))
+}
+
+// Gives the same answer as `decide`, without searching the whole plan. That's only tested, by a
+// comparison in ownership.tests.
+fn decide_by_atlas(atlas: Atlas, account: Account, is_head: Bool) -> Ownership {
+  by_first_rule(atlas.plan, account, is_head, head => atlas.find_territory(head))
+}
+
+// The order of deals, territories and the fallback. `find_territory` returns the position of the
+// first territory that covers a company.
+inline fn by_first_rule(
+  plan: Plan,
+  account: Account,
+  is_head: Bool,
+  find_territory: fn(Company) -> Int?,
+) -> Ownership {
   if account.open_deals.min_by(it => it.id[..]) is some(oldest) {
     deal = DealRule { deal: oldest.id, company: oldest.company }
     return Ownership { owner: oldest.rep, rule: :open_deal(deal) }
   }
 
-  territory = plan.territories.first_where(it => it.covers(account.head))
+  position = find_territory(account.head)
     else return Ownership { owner: plan.fallback, rule: :fallback }
+  territory = plan.territories[position]
   rule: Rule = if is_head {
     :territory(TerritoryRule { territory: territory.name })
   } else {
@@ -65,13 +83,6 @@ pub fn decide(plan: Plan, account: Account, is_head: Bool) -> Ownership {
   }
 
   Ownership { owner: territory.rep, rule }
-}
-
-// Returns the owner that `decide` would name. This is for many accounts at once, since it doesn't
-// search the whole plan for each.
-pub fn owner_of(atlas: Atlas, account: Account) -> Text {
-  oldest = account.open_deals.min_by(it => it.id[..]) else return atlas.rep_for(account.head)
-  oldest.rep
 }
 
 pub fn account_of(state: State, family: Family) -> Account {
@@ -108,7 +119,9 @@ pub fn required(state: State, company_id: Str) -> Ownership {
     else fail error.conflict("a manager has to save a territory plan first", code: "no_plan")
 }
 
-// Decides for the companies of many meetings in one State, and reads each family only once.
+// `Lookup` and `Directory` both find the owners of many companies in one State, and read each
+// family only once. A Lookup is for whatever saves or checks a meeting's owner. It's proved to
+// agree with `decide`, and has to be cheap to make, since every change needs one.
 pub type Lookup { plan: Plan?, known: Map<Text, Ownership> = Map() }
 
 pub fn Lookup.new(state: State) -> Lookup { Lookup { plan: state.plan() } }
@@ -149,6 +162,30 @@ pub fn Lookup.of_company(edit self, state: State, id: Str) -> Ownership {
     }
 
     @known[family.head] = decide(plan, account, is_head: true)
+  }
+
+  @known.get(id) else panic("a company is in its own family")
+}
+
+// A company and its owner. Relatives have the same number as their `family`.
+pub data Member { id: Text, family: Int, owner: Text }
+
+// A Directory is for rivals. One search may read 100,000 families, and a Lookup would go through
+// the whole plan for each. So this indexes the plan first.
+pub type Directory { atlas: Atlas?, known: Map<Text, Frozen<Member>> = Map() }
+
+pub fn Directory.new(state: State) -> Directory {
+  Directory { atlas: state.plan().map(plan => Atlas(plan)) }
+}
+
+pub fn Directory.member(edit self, state: State, id: Str) -> Frozen<Member> {
+  if @known.get(id) is some(member) { return member }
+  atlas = @atlas else panic("nothing is offered or booked before there's a plan")
+  relatives = companies.family_of(state.companies, id)
+  owner = decide_by_atlas(atlas, account_of(state, relatives), is_head: true).owner
+  family = @known.size
+  for relative in relatives.members {
+    @known[relative] = Frozen.of(Member { id: relative, family, owner })
   }
 
   @known.get(id) else panic("a company is in its own family")

@@ -37,7 +37,7 @@ test "the rule says whether the territory was the company's own, its parent's or
     == Ownership { owner: "flo", rule: :fallback }
 }
 
-test "an atlas gives every account the owner that the plan does" (seed: Int) {
+test "an atlas gives every account the owner and rule that the plan does" (seed: Int) {
   places: List<Location> = ["US", "US-CA", "US-TX", "CA", "DE"]
   var rng = random.new(seed)
   territories = List.filled_by(rng.below(8), index => {
@@ -58,7 +58,9 @@ test "an atlas gives every account the owner that the plan does" (seed: Int) {
     for employees in 0..7 {
       for open_deals in [deals[..0], deals[..]] {
         account = Account { ..account_in(place, employees), open_deals }
-        expect owner_of(atlas, account) == decide(plan, account, is_head: true).owner
+        for is_head in [true, false] {
+          expect decide_by_atlas(atlas, account, is_head) == decide(plan, account, is_head)
+        }
       }
     }
   }

@@ -6,11 +6,10 @@ import server/store
 import ./companies
 import ./meetings { Meeting }
 import ./names { Name }
-import ./ownership
+import ./ownership { Directory, Member }
 import ./prospects { Likeness }
 import ./rulings
 import ./state { State }
-import ./territories { Atlas }
 
 pub data Rival is Json { id: Text, name: Name, owner: Text }
 
@@ -56,39 +55,6 @@ pub fn clashes(state: State, now: Moment, cursor: Str, limit: Size) -> store.Pag
   })
 }
 
-// A company and its owner. Relatives have the same number as their `family`.
-data Member { id: Text, family: Int, owner: Text }
-
-// The companies of the families that have been read so far.
-type Directory {
-  atlas: Atlas?,
-  known: Map<Text, Frozen<Member>> = Map(),
-  unrelated: Map<Int, Frozen<Set<Int>>> = Map(),
-}
-
-fn Directory.member(edit self, state: State, id: Str) -> Frozen<Member> {
-  if @known.get(id) is some(member) { return member }
-  atlas = @atlas else panic("nothing is offered or booked before there's a plan")
-  relatives = companies.family_of(state.companies, id)
-  owner = ownership.owner_of(atlas, ownership.account_of(state, relatives))
-  family = @known.size
-  for relative in relatives.members {
-    @known[relative] = Frozen.of(Member { id: relative, family, owner })
-  }
-
-  @known.get(id) else panic("a company is in its own family")
-}
-
-// Returns the families that are ruled unrelated to this one, by a ruling on any member of each.
-fn Directory.unrelated_to(edit self, state: State, own: Member) -> Frozen<Set<Int>> {
-  if @unrelated.get(own.family) is some(families) { return families }
-  relatives = companies.family_of(state.companies, own.id).members
-  others = relatives.flat_map(id => rulings.unrelated_to(state.rulings, id))
-  families = Frozen.of(Set.of(others.map(id => @member(state, id).family)))
-  @unrelated[own.family] = families
-  families
-}
-
 // The first company of each family that has one likeness, as far as they've been read. They're kept
 // in runs that have one owner, so that a search can skip thousands of its own owner's at once.
 type Group {
@@ -119,11 +85,13 @@ fn Group.first_rivals(self, own: Member, unrelated: Set<Int>) -> List<Text> {
 }
 
 // Finds the rivals of many companies in one State, and reads each family and likeness only once.
-type Finder { directory: Directory, groups: Map<Likeness, Group> = Map() }
-
-fn Finder.new(state: State) -> Finder {
-  Finder { directory: Directory { atlas: state.plan().map(plan => Atlas(plan)) } }
+type Finder {
+  directory: Directory,
+  groups: Map<Likeness, Group> = Map(),
+  unrelated: Map<Int, Frozen<Set<Int>>> = Map(),
 }
+
+fn Finder.new(state: State) -> Finder { Finder { directory: Directory(state) } }
 
 fn Finder.owner_of(edit self, state: State, id: Str) -> Text { @directory.member(state, id).owner }
 
@@ -146,7 +114,7 @@ fn Finder.rivals_of(edit self, state: State, id: Str) -> List<Rival> {
 // Returns the first rivals that have this likeness. Those of all likenesses together are among
 // them.
 fn Finder.first_with(edit self, state: State, likeness: Likeness, own: Member) -> List<Text> {
-  unrelated = @directory.unrelated_to(state, own)
+  unrelated = @unrelated_to(state, own)
   edit group = @groups.get_or_insert(likeness, Group { reader: prospects.Reader(likeness) })
   if group.answers.get(own.family) is some(answer) { return answer }
 
@@ -158,4 +126,14 @@ fn Finder.first_with(edit self, state: State, likeness: Likeness, own: Member) -
 
   group.answers[own.family] = found
   found
+}
+
+// Returns the families that are ruled unrelated to this one, by a ruling on any member of each.
+fn Finder.unrelated_to(edit self, state: State, own: Member) -> Frozen<Set<Int>> {
+  if @unrelated.get(own.family) is some(families) { return families }
+  relatives = companies.family_of(state.companies, own.id).members
+  others = relatives.flat_map(id => rulings.unrelated_to(state.rulings, id))
+  families = Frozen.of(Set.of(others.map(id => @directory.member(state, id).family)))
+  @unrelated[own.family] = families
+  families
 }

@@ -56,7 +56,7 @@ pub fn Plan.find_new_invisible(self, saved: Plans) -> Int? {
 
 // A plan with an index, for looking up thousands of companies. `by_area` has the positions of the
 // territories that list each location, and has those that cover them all under "".
-pub type Atlas { plan: Plan, by_area: Map<Text, List<Int>> }
+pub type Atlas { pub readonly plan: Plan, by_area: Map<Text, List<Int>> }
 
 pub fn Atlas.new(take plan: Plan) -> Atlas {
   var by_area = Map<Text, List<Int>>()
@@ -68,11 +68,10 @@ pub fn Atlas.new(take plan: Plan) -> Atlas {
   Atlas { plan, by_area }
 }
 
-// Returns the representative to whom the plan gives this company.
-pub fn Atlas.rep_for(self, company: Company) -> RepId {
+// Returns the position of the first territory that covers this company.
+pub fn Atlas.find_territory(self, company: Company) -> Int? {
   areas: [Str; 3] = ["", company.location.cut('-').0, company.location]
-  firsts = areas.filter_map(area => @first_in(area, company.employees))
-  @plan.territories[firsts.min() else return @plan.fallback].rep
+  areas.filter_map(area => @first_in(area, company.employees)).min()
 }
 
 fn Atlas.first_in(self, area: Str, employees: Employees) -> Int? {
