@@ -1,10 +1,12 @@
 // These tests break each rule in `State.rules` on purpose. The routes never do, so nothing else
 // would notice if a rule were weakened or removed.
 import ./companies { Company }
+import ./deals { Deal }
 import ./domains
-import ./meetings { HostRole, Meeting }
+import ./meetings { HostRole, Meeting, Rescheduling }
 import ./ownership { Ownership }
 import ./reps { Rep }
+import ./roles { Role }
 import ./samples { at, slot_at }
 import ./slots { Slot }
 import ./territories { Territory }
